@@ -1,0 +1,8 @@
+// The kinds of text that callers send.
+import unicode
+
+pub type Name = Text where is_filled_in(it, 200), "must be 1 to 200 characters, and not blank"
+
+fn is_filled_in(text: Str, max_characters: Int) -> Bool {
+  not unicode.trim(text).is_empty() and text.char_count() <= max_characters
+}
