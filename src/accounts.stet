@@ -1,14 +1,22 @@
 // Managers add accounts, and hand out their tokens.
 import json { Json }
+import sql { Row }
 import server/auth
-import server/db { Tx }
+import server/db { Page, Tx }
 import server/http
 import server/row
 import server/verbs { Verbs }
 import ./access { Manager, Role }
-import ./words { Name }
+import ./inputs { Name, Paging }
 
-pub fn add_routes(edit router: http.Router<Text>) { router.change("POST /accounts", add_account) }
+pub fn add_routes(edit router: http.Router<Text>) {
+  router.change("POST /accounts", add_account)
+  router.read("GET /accounts", list_accounts)
+  router.change("DELETE /accounts/:id/token", revoke_token)
+
+  // A token is never stored, so a retry can't be sent the same one. It gets a new one.
+  router.change("POST /accounts/:id/token", replace_token, key: :ignored)
+}
 
 data NewAccount is Json { name: Name, role: Role }
 
@@ -22,4 +30,24 @@ fn add_account(manager: Manager, edit tx: Tx, new: NewAccount) -> http.Response 
     """))
 
   http.json(201, json.object().put("id", id).finish()).with_token("token", token)
+}
+
+data Account is Json, Row { id: Int, name: Text, role: Role }
+
+fn list_accounts(manager: Manager, paging: Paging) -> Page<Account> {
+  db.page<Account>(access.accounts_for(manager), "id", paging.page())
+}
+
+// The account's last token stops working.
+fn replace_token(manager: Manager, edit tx: Tx, id: Int) -> http.Response {
+  token = auth.new_token()
+  tx.must_change(
+    "update {access.accounts_for(manager)} set token_hash = {token.hash} where id = {id}"
+  )
+  http.json_with_token(201, "token", token)
+}
+
+// The account stays, since the entries that it made refer to it.
+fn revoke_token(manager: Manager, edit tx: Tx, id: Int) {
+  tx.must_change("update {access.accounts_for(manager)} set token_hash = null where id = {id}")
 }

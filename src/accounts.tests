@@ -25,3 +25,28 @@ test "an account needs a name and a known role" {
     }
   })
 }
+
+test "a new token ends the last one, and a revoked one signs nobody in" {
+  with_server(() => {
+    first = hire("ann", :manager)
+    second = with_token("ann", admin().post("/accounts/2/token", "").text_at("token"))
+    expect first.get("/accounts").status() == 401
+    expect second.get("/accounts").status() == 200
+
+    expect admin().delete("/accounts/2/token").status() == 204
+    expect second.get("/accounts").status() == 401
+    expect admin().get("/accounts").json_at("items.1") == `{"id":2,"name":"ann","role":"manager"}`
+    expect admin().delete("/accounts/3/token").status() == 404
+  })
+}
+
+test "only a manager sees accounts or changes tokens" {
+  with_server(() => {
+    for role in Role.all.filter(role => role != :manager) {
+      client = hire(role.name, role)
+      expect client.get("/accounts").status() == 403
+      expect client.post("/accounts/1/token", "").status() == 403
+      expect client.delete("/accounts/1/token").status() == 403
+    }
+  })
+}

@@ -1,5 +1,9 @@
-// The kinds of text that callers send.
+// Inputs that several routes take.
 import unicode
+import server/owned
+
+// Reads a list's `after` and `limit` from the query string.
+pub type Paging = owned.Wanted<100>
 
 pub type Name = Text where is_filled_in(it, 200), "must be 1 to 200 characters, and not blank"
 
