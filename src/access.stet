@@ -1,12 +1,15 @@
 // Who is calling, and which rows they may reach. A statement takes each table from one of these
 // functions, and the ones that can write ask for a caller who has the right role.
 
+import error
 import json { Json }
 import keys
 import sql { Row }
 import server/auth
-import server/http { Staff }
+import server/http { SignedIn, Staff }
+import server/row_ids
 import server/tables
+import server/verbs
 
 // ## Callers
 
@@ -16,6 +19,20 @@ pub Role is Json
 pub Role is Row
 
 pub type Manager = Staff<Text>
+
+// Anyone but a collector, who only reads.
+pub check Worker {}
+
+pub Worker is verbs.Caller<Text> {
+  checks = ["not a collector"]
+
+  fn admit(take by: SignedIn<Text>, _given: (), edit _tx: verbs.NoDatabase) -> Worker {
+    claim succeeds == (by.role != Int(Role.collector))
+
+    if by.role == Int(Role.collector) { fail error.forbidden("A collector can only read.") }
+    Worker {}
+  }
+}
 
 // The first migration adds this account, which is a manager.
 const admin_id: Str = "1"
@@ -40,6 +57,8 @@ pub fn sign_in(request: http.SignInRequest, admin_token: keys.Key) -> auth.SignI
 
 // ## Tables
 
+pub type Editable<T> = sql.Writable<T, sql.Everyone>
+
 pub type Accounts {}
 
 Accounts is tables.OfMember {
@@ -47,6 +66,28 @@ Accounts is tables.OfMember {
   member_column = "id"
 }
 
-pub fn accounts_for(manager: Manager) -> sql.Writable<Accounts, sql.Everyone> {
-  Accounts.whole().for_staff(manager)
+pub fn accounts_for(manager: Manager) -> Editable<Accounts> { Accounts.whole().for_staff(manager) }
+
+pub type Cows {}
+Cows is tables.Shared { name = "cow" }
+
+pub Cows is row_ids.Table {
+  Key = Int
+  fn column() -> row_ids.Column { Cows.whole().ids_in("id") }
 }
+
+pub fn cows() -> sql.Rows<Cows> { Cows.rows().read_only() }
+pub fn cows_for(_: Worker) -> Editable<Cows> { Cows.rows() }
+pub fn cows_to_rename(_: Manager) -> Editable<Cows> { Cows.rows() }
+
+pub type Tanks {}
+Tanks is tables.Shared { name = "tank" }
+
+pub Tanks is row_ids.Table {
+  Key = Int
+  fn column() -> row_ids.Column { Tanks.whole().ids_in("id") }
+}
+
+pub fn tanks() -> sql.Rows<Tanks> { Tanks.rows().read_only() }
+pub fn tanks_for(_: Worker) -> Editable<Tanks> { Tanks.rows() }
+pub fn tanks_to_rename(_: Manager) -> Editable<Tanks> { Tanks.rows() }

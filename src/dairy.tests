@@ -28,3 +28,11 @@ pub fn hire(name: Str, role: Role) -> TestClient {
   body = json.object().put("name", name).put("role", role).finish()
   with_token(name, admin().post("/accounts", body).text_at("token"))
 }
+
+pub fn new_cow(tag: Str) -> Int {
+  admin().post("/cows", json.object().put("tag", tag).finish()).int_at("id")
+}
+
+pub fn new_tank(name: Str) -> Int {
+  admin().post("/tanks", json.object().put("name", name).finish()).int_at("id")
+}

@@ -22,5 +22,18 @@ pub Migrations is db.Schema {
         insert into account (name, role) values ('admin', 'manager')
         """,
     ),
+    db.step(
+      "create_cow_and_tank",
+      """
+        create table cow (
+          id bigserial primary key,
+          tag text not null,
+          tag_key text not null unique);
+        create table tank (
+          id bigserial primary key,
+          name text not null,
+          name_key text not null unique)
+        """,
+    ),
   ]
 }

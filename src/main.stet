@@ -10,10 +10,14 @@ import server/db { Db }
 import server/http
 import ./access { Role }
 import ./accounts
+import ./cows
 import ./database
+import ./tanks
 
 fn add_routes(edit router: http.Router<Text>) {
   accounts.add_routes(edit router)
+  cows.add_routes(edit router)
+  tanks.add_routes(edit router)
   router.health("/healthz", () => true)
 }
 

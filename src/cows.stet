@@ -1,0 +1,47 @@
+// The herd. Tags are unique however they're capitalized or padded: if "a12" and "A12 " were two
+// cows, a treatment of one wouldn't withhold the milk of the other.
+import error
+import json { Json }
+import sql { Row }
+import unicode
+import server/db { Page, Tx }
+import server/http { Created, SignedIn }
+import server/row_ids { Id }
+import server/verbs { Verbs }
+import ./access { Cows, Manager, Worker }
+import ./inputs { Name, Paging }
+
+pub fn add_routes(edit router: http.Router<Text>) {
+  router.change("POST /cows", add_cow)
+  router.change("PUT /cows/:id", correct_tag)
+  router.read("GET /cows", list_cows)
+}
+
+data Cow is Json, Row { id: Id<Cows>, tag: Text }
+data NewCow is Json { tag: Name }
+
+fn add_cow(worker: Worker, edit tx: Tx, new: NewCow) -> Created<Cow> {
+  added = tx.execute_one<Cow>("""
+    insert into {access.cows_for(worker)} (tag, tag_key)
+    values ({new.tag}, {unicode.name_key(new.tag)})
+    on conflict (tag_key) do nothing returning id, tag
+    """)
+  Created(added else fail error.conflict("Another cow has that tag."))
+}
+
+// If another cow has the tag, the unique key makes the reply a 409.
+fn correct_tag(manager: Manager, edit tx: Tx, id: Int, new: NewCow) -> Cow {
+  error.found(tx.execute_one<Cow>("""
+    update {access.cows_to_rename(manager)}
+    set tag = {new.tag}, tag_key = {unicode.name_key(new.tag)}
+    where id = {id} returning id, tag
+    """))
+}
+
+data Filter is http.Query { tag: Name? = none }
+
+fn list_cows(_: SignedIn<Text>, filter: Filter, paging: Paging) -> Page<Cow> {
+  var rows = access.cows()
+  if filter.tag is some(tag) { rows = rows.where("tag_key = {unicode.name_key(tag)}") }
+  db.page<Cow>(rows, "id", paging.page())
+}
