@@ -34,6 +34,23 @@ pub Worker is verbs.Caller<Text> {
   }
 }
 
+pub check Veterinarian { pub readonly id: Int }
+
+pub Veterinarian is verbs.Caller<Text> {
+  checks = ["veterinarian"]
+
+  fn admit(take by: SignedIn<Text>, _given: (), edit _tx: verbs.NoDatabase) -> Veterinarian {
+    claim succeeds == (by.role == Int(Role.veterinarian))
+
+    if by.role != Int(Role.veterinarian) { fail error.forbidden("That's for veterinarians.") }
+    Veterinarian { id: account_id(by) }
+  }
+}
+
+fn account_id(caller: SignedIn<Text>) -> Int {
+  caller.id.to_int() else panic("sign_in names each caller by their account's id")
+}
+
 // The first migration adds this account, which is a manager.
 const admin_id: Str = "1"
 
@@ -91,3 +108,14 @@ pub Tanks is row_ids.Table {
 pub fn tanks() -> sql.Rows<Tanks> { Tanks.rows().read_only() }
 pub fn tanks_for(_: Worker) -> Editable<Tanks> { Tanks.rows() }
 pub fn tanks_to_rename(_: Manager) -> Editable<Tanks> { Tanks.rows() }
+
+pub type Treatments {}
+Treatments is tables.Shared { name = "treatment" }
+
+pub Treatments is row_ids.Table {
+  Key = Int
+  fn column() -> row_ids.Column { Treatments.whole().ids_in("id") }
+}
+
+pub fn treatments() -> sql.Rows<Treatments> { Treatments.rows().read_only() }
+pub fn treatments_for(_: Veterinarian) -> Editable<Treatments> { Treatments.rows() }

@@ -10,11 +10,13 @@ import server/row_ids { Id }
 import server/verbs { Verbs }
 import ./access { Cows, Manager, Worker }
 import ./inputs { Name, Paging }
+import ./withholding
 
 pub fn add_routes(edit router: http.Router<Text>) {
   router.change("POST /cows", add_cow)
   router.change("PUT /cows/:id", correct_tag)
   router.read("GET /cows", list_cows)
+  router.query("GET /cows/:id", show_cow)
 }
 
 data Cow is Json, Row { id: Id<Cows>, tag: Text }
@@ -45,3 +47,18 @@ fn list_cows(_: SignedIn<Text>, filter: Filter, paging: Paging) -> Page<Cow> {
   if filter.tag is some(tag) { rows = rows.where("tag_key = {unicode.name_key(tag)}") }
   db.page<Cow>(rows, "id", paging.page())
 }
+
+data CowStatus is Json { id: Id<Cows>, tag: Text, withheld: Bool, withheld_until: Moment? }
+
+fn show_cow(_: SignedIn<Text>, edit tx: Tx, id: Int) -> CowStatus {
+  cow = find(edit tx, id)
+  ends = tx.all<Moment>("select withheld_until from {access.treatments()} where cow_id = {id}")
+  until = withholding.withheld_until(ends, Clock.now())
+  CowStatus { id: cow.id, tag: cow.tag, withheld: until is not none, withheld_until: until }
+}
+
+fn find(edit tx: Tx, id: Int) -> Cow {
+  tx.find<Cow>(access.cows(), id) else fail error.not_found("There's no such cow.")
+}
+
+pub fn must_exist(edit tx: Tx, id: Int) { _ = find(edit tx, id) }

@@ -2,8 +2,9 @@
 // clock.
 import json
 import keys { FakeKeys }
+import time
 import server/db { Schema }
-import server/scenarios { TestClient, as_user }
+import server/scenarios { Reply, TestClient, as_user }
 import server/test_db
 import ./access { Role }
 import ./database
@@ -35,4 +36,27 @@ pub fn new_cow(tag: Str) -> Int {
 
 pub fn new_tank(name: Str) -> Int {
   admin().post("/tanks", json.object().put("name", name).finish()).int_at("id")
+}
+
+// Tests give times in hours from the start of February. The server's clock starts at hour 681.
+pub fn hour(hours: Int) -> Moment {
+  (time.parse("2027-02-01T00:00:00Z") else panic("that's a valid time")) + 1h * hours
+}
+
+pub fn treatment(cow: Int, at: Int, hours: Int) -> json.Writer {
+  json.object()
+    .put("cow_id", cow)
+    .put("medicine", "Penicillin")
+    .put("given_at", hour(at))
+    .put("withhold_hours", hours)
+}
+
+pub data Farm { vet: TestClient, milker: TestClient }
+
+pub fn open_farm() -> Farm {
+  Farm { vet: hire("vera", :veterinarian), milker: hire("milo", :milker) }
+}
+
+pub fn Farm.treat(self, cow: Int, at: Int, hours: Int) -> Reply {
+  @vet.post("/treatments", treatment(cow, at, hours).finish())
 }

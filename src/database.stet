@@ -35,5 +35,19 @@ pub Migrations is db.Schema {
           name_key text not null unique)
         """,
     ),
+    db.step(
+      "create_treatment",
+      """
+        create table treatment (
+          id bigserial primary key,
+          cow_id bigint not null references cow,
+          medicine text not null,
+          given_at timestamptz not null,
+          withheld_until timestamptz not null check (withheld_until >= given_at),
+          recorded_by bigint not null references account,
+          recorded_at timestamptz not null check (recorded_at >= given_at));
+        create index treatment_by_cow on treatment (cow_id, withheld_until)
+        """,
+    ),
   ]
 }

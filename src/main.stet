@@ -13,11 +13,13 @@ import ./accounts
 import ./cows
 import ./database
 import ./tanks
+import ./treatments
 
 fn add_routes(edit router: http.Router<Text>) {
   accounts.add_routes(edit router)
   cows.add_routes(edit router)
   tanks.add_routes(edit router)
+  treatments.add_routes(edit router)
   router.health("/healthz", () => true)
 }
 

@@ -1,0 +1,42 @@
+// Veterinarians record the medicine that a cow is given, and how long her milk is withheld.
+import json { Json }
+import sql { Row }
+import server/db { Tx }
+import server/http { Created }
+import server/row
+import server/row_ids { Id }
+import server/verbs { Verbs }
+import ./access { Treatments, Veterinarian }
+import ./cows
+import ./entries
+import ./inputs { Name }
+import ./withholding { Hours }
+
+pub fn add_routes(edit router: http.Router<Text>) {
+  router.change("POST /treatments", record_treatment)
+}
+
+data Treatment is Json, Row {
+  id: Id<Treatments>,
+  cow_id: Int,
+  medicine: Text,
+  given_at: Moment,
+  withheld_until: Moment,
+  recorded_by: Int,
+  recorded_at: Moment,
+}
+
+data NewTreatment is Json { cow_id: Int, medicine: Name, given_at: Moment, withhold_hours: Hours }
+
+fn record_treatment(vet: Veterinarian, edit tx: Tx, new: NewTreatment) -> Created<Treatment> {
+  now = entries.recording_time(new.given_at)
+  cows.must_exist(edit tx, new.cow_id)
+
+  until = withholding.period_end(new.given_at, new.withhold_hours)
+  Created(row.required(tx.execute_one<Treatment>("""
+    insert into {access.treatments_for(vet)}
+      (cow_id, medicine, given_at, withheld_until, recorded_by, recorded_at)
+    values ({new.cow_id}, {new.medicine}, {new.given_at}, {until}, {vet.id}, {now})
+    returning *
+    """)))
+}

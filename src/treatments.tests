@@ -1,0 +1,59 @@
+import keys
+import server/scenarios { wait }
+import ./access { Role }
+import ./dairy { fake_keys, hire, hour, new_cow, open_farm, with_server }
+
+with scenarios, Keys, KeyChecks = fake_keys()
+
+test "a treatment is kept with its period, and with who recorded it and when" {
+  with_server(() => {
+    (farm, cow) = (open_farm(), new_cow("A12"))
+    treatment = farm.treat(cow, at: 6, hours: 96)
+    expect treatment.text_at("given_at") == "2027-02-01T06:00:00.000Z"
+    expect treatment.text_at("withheld_until") == "2027-02-05T06:00:00.000Z"
+    expect treatment.int_at("recorded_by") == 2 and treatment.is_time_near("recorded_at", 0s)
+  })
+}
+
+test "a cow is withheld until the last of her overlapping periods ends" {
+  with_server(() => {
+    (farm, cow, other) = (open_farm(), new_cow("A12"), new_cow("B7"))
+    expect farm.milker.get("/cows/{cow}").json_at("withheld") == "false"
+
+    // The tests begin at hour 681. The later treatment's period is the first to end.
+    _ = farm.treat(cow, at: 670, hours: 20)
+    _ = farm.treat(cow, at: 680, hours: 2)
+    wait(2h)
+    shown = farm.milker.get("/cows/{cow}")
+    expect shown.json_at("withheld") == "true"
+    expect shown.json_at("withheld_until") == json.encode(hour(690))
+    expect farm.milker.get("/cows/{other}").json_at("withheld") == "false"
+
+    _ = farm.treat(cow, at: 682, hours: 9)
+    wait(7h)
+    expect farm.milker.get("/cows/{cow}").json_at("withheld_until") == json.encode(hour(691))
+    wait(1h)
+    expect farm.milker.get("/cows/{cow}").json_at("withheld") == "false"
+  })
+}
+
+test "a treatment needs a known cow, a past time and a period of up to a century" {
+  with_server(() => {
+    (farm, cow) = (open_farm(), new_cow("A12"))
+    expect farm.treat(99, at: 0, hours: 1).status() == 404
+    expect farm.treat(cow, at: 682, hours: 1).text_at("code") == "future"
+    expect farm.treat(cow, at: 0, hours: -1).status() == 400
+    expect farm.treat(cow, at: 0, hours: 876_601).status() == 400
+    expect farm.treat(cow, at: 0, hours: 876_600).status() == 201
+  })
+}
+
+test "only a veterinarian records a treatment" {
+  with_server(() => {
+    body = dairy.treatment(new_cow("A12"), at: 0, hours: 1).finish()
+    for role in Role.all {
+      status = hire(role.name, role).post("/treatments", body).status()
+      expect status == if role == :veterinarian { 201 } else { 403 }
+    }
+  })
+}
