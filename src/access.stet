@@ -47,6 +47,19 @@ pub Veterinarian is verbs.Caller<Text> {
   }
 }
 
+pub check Milker { pub readonly id: Int }
+
+pub Milker is verbs.Caller<Text> {
+  checks = ["milker"]
+
+  fn admit(take by: SignedIn<Text>, _given: (), edit _tx: verbs.NoDatabase) -> Milker {
+    claim succeeds == (by.role == Int(Role.milker))
+
+    if by.role != Int(Role.milker) { fail error.forbidden("That's for milkers.") }
+    Milker { id: account_id(by) }
+  }
+}
+
 fn account_id(caller: SignedIn<Text>) -> Int {
   caller.id.to_int() else panic("sign_in names each caller by their account's id")
 }
@@ -119,3 +132,14 @@ pub Treatments is row_ids.Table {
 
 pub fn treatments() -> sql.Rows<Treatments> { Treatments.rows().read_only() }
 pub fn treatments_for(_: Veterinarian) -> Editable<Treatments> { Treatments.rows() }
+
+pub type Milkings {}
+Milkings is tables.Shared { name = "milking" }
+
+pub Milkings is row_ids.Table {
+  Key = Int
+  fn column() -> row_ids.Column { Milkings.whole().ids_in("id") }
+}
+
+pub fn milkings() -> sql.Rows<Milkings> { Milkings.rows().read_only() }
+pub fn milkings_for(_: Milker) -> Editable<Milkings> { Milkings.rows() }

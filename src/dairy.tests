@@ -51,6 +51,10 @@ pub fn treatment(cow: Int, at: Int, hours: Int) -> json.Writer {
     .put("withhold_hours", hours)
 }
 
+pub fn milking(cow: Int, tank: Int, at: Int) -> json.Writer {
+  json.object().put("cow_id", cow).put("tank_id", tank).put("at", hour(at))
+}
+
 pub data Farm { vet: TestClient, milker: TestClient }
 
 pub fn open_farm() -> Farm {
@@ -59,4 +63,18 @@ pub fn open_farm() -> Farm {
 
 pub fn Farm.treat(self, cow: Int, at: Int, hours: Int) -> Reply {
   @vet.post("/treatments", treatment(cow, at, hours).finish())
+}
+
+pub fn Farm.milk(self, cow: Int, tank: Int, at: Int) -> Reply {
+  @milker.post("/milkings", milking(cow, tank, at).finish())
+}
+
+pub fn id_of(created: Reply) -> Int { created.int_at("id") }
+
+// Returns the ids of the treatments that block a tank.
+pub fn causes_of(tank: Int) -> List<Int> {
+  status = admin().get("/tanks/{tank}/status")
+  count = status.int_at("causes.size")
+  expect status.json_at("blocked") == "{count > 0}"
+  List.filled_by(count, i => status.int_at("causes.{i}.treatment_id"))
 }

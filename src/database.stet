@@ -49,5 +49,18 @@ pub Migrations is db.Schema {
         create index treatment_by_cow on treatment (cow_id, withheld_until)
         """,
     ),
+    db.step(
+      "create_milking",
+      """
+        create table milking (
+          id bigserial primary key,
+          cow_id bigint not null references cow,
+          tank_id bigint not null references tank,
+          at timestamptz not null,
+          recorded_by bigint not null references account,
+          recorded_at timestamptz not null check (recorded_at >= at));
+        create index milking_by_tank on milking (tank_id, at)
+        """,
+    ),
   ]
 }

@@ -10,8 +10,10 @@ import server/db { Db }
 import server/http
 import ./access { Role }
 import ./accounts
+import ./blocking
 import ./cows
 import ./database
+import ./milkings
 import ./tanks
 import ./treatments
 
@@ -20,6 +22,8 @@ fn add_routes(edit router: http.Router<Text>) {
   cows.add_routes(edit router)
   tanks.add_routes(edit router)
   treatments.add_routes(edit router)
+  milkings.add_routes(edit router)
+  blocking.add_routes(edit router)
   router.health("/healthz", () => true)
 }
 

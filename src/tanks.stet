@@ -40,3 +40,7 @@ fn correct_name(manager: Manager, edit tx: Tx, id: Int, new: NewTank) -> Tank {
 fn list_tanks(_: SignedIn<Text>, paging: Paging) -> Page<Tank> {
   db.page<Tank>(access.tanks(), "id", paging.page())
 }
+
+pub fn must_exist(edit tx: Tx, id: Int) {
+  if tx.find<Tank>(access.tanks(), id) is none { fail error.not_found("There's no such tank.") }
+}
