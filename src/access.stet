@@ -143,3 +143,14 @@ pub Milkings is row_ids.Table {
 
 pub fn milkings() -> sql.Rows<Milkings> { Milkings.rows().read_only() }
 pub fn milkings_for(_: Milker) -> Editable<Milkings> { Milkings.rows() }
+
+pub type Cleanouts {}
+Cleanouts is tables.Shared { name = "cleanout" }
+
+pub Cleanouts is row_ids.Table {
+  Key = Int
+  fn column() -> row_ids.Column { Cleanouts.whole().ids_in("id") }
+}
+
+pub fn cleanouts() -> sql.Rows<Cleanouts> { Cleanouts.rows().read_only() }
+pub fn cleanouts_for(_: Milker) -> Editable<Cleanouts> { Cleanouts.rows() }

@@ -42,7 +42,9 @@ fn find_causes(edit tx: Tx, tank_id: Int) -> List<Cause> {
     join {access.treatments()} on treatment.cow_id = milking.cow_id
       and treatment.given_at <= milking.at and milking.at < treatment.withheld_until
     join {access.cows()} on cow.id = milking.cow_id
-    where milking.tank_id = {tank_id}
+    where milking.tank_id = {tank_id} and milking.at >= (
+      select coalesce(max(cleanout.at), '-infinity') from {access.cleanouts()}
+      where cleanout.tank_id = {tank_id})
     group by cow.id, cow.tag, treatment.id, treatment.medicine, treatment.given_at,
       treatment.withheld_until
     order by cow.id, treatment.id

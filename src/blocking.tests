@@ -56,3 +56,23 @@ test "overlapping treatments are each named, and a shorter one doesn't end the l
     expect causes_of(north) == [long, short] and causes_of(south) == [long]
   })
 }
+
+test "a tank stays blocked after the cow's period ends, until it's cleaned after her milking" {
+  with_server(() => {
+    (farm, cow, north, south) = (open_farm(), new_cow("A12"), new_tank("North"), new_tank("South"))
+    treatment = id_of(farm.treat(cow, at: 0, hours: 24))
+    _ = farm.milk(cow, north, at: 10)
+    _ = farm.clean(south, at: 11)
+    _ = farm.clean(north, at: 9)
+    expect causes_of(north) == [treatment]
+
+    // At the same moment, the cleanout may have come first.
+    _ = farm.clean(north, at: 10)
+    expect causes_of(north) == [treatment]
+
+    _ = farm.clean(north, at: 11)
+    expect causes_of(north).is_empty()
+    _ = farm.milk(cow, north, at: 12)
+    expect causes_of(north) == [treatment]
+  })
+}

@@ -55,6 +55,10 @@ pub fn milking(cow: Int, tank: Int, at: Int) -> json.Writer {
   json.object().put("cow_id", cow).put("tank_id", tank).put("at", hour(at))
 }
 
+pub fn cleanout(tank: Int, at: Int) -> json.Writer {
+  json.object().put("tank_id", tank).put("at", hour(at))
+}
+
 pub data Farm { vet: TestClient, milker: TestClient }
 
 pub fn open_farm() -> Farm {
@@ -67,6 +71,10 @@ pub fn Farm.treat(self, cow: Int, at: Int, hours: Int) -> Reply {
 
 pub fn Farm.milk(self, cow: Int, tank: Int, at: Int) -> Reply {
   @milker.post("/milkings", milking(cow, tank, at).finish())
+}
+
+pub fn Farm.clean(self, tank: Int, at: Int) -> Reply {
+  @milker.post("/cleanouts", cleanout(tank, at).finish())
 }
 
 pub fn id_of(created: Reply) -> Int { created.int_at("id") }

@@ -62,5 +62,17 @@ pub Migrations is db.Schema {
         create index milking_by_tank on milking (tank_id, at)
         """,
     ),
+    db.step(
+      "create_cleanout",
+      """
+        create table cleanout (
+          id bigserial primary key,
+          tank_id bigint not null references tank,
+          at timestamptz not null,
+          recorded_by bigint not null references account,
+          recorded_at timestamptz not null check (recorded_at >= at));
+        create index cleanout_by_tank on cleanout (tank_id, at)
+        """,
+    ),
   ]
 }

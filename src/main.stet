@@ -11,6 +11,7 @@ import server/http
 import ./access { Role }
 import ./accounts
 import ./blocking
+import ./cleanouts
 import ./cows
 import ./database
 import ./milkings
@@ -24,6 +25,7 @@ fn add_routes(edit router: http.Router<Text>) {
   treatments.add_routes(edit router)
   milkings.add_routes(edit router)
   blocking.add_routes(edit router)
+  cleanouts.add_routes(edit router)
   router.health("/healthz", () => true)
 }
 

@@ -1,0 +1,36 @@
+// Milkers record that a tank was emptied and cleaned.
+import json { Json }
+import sql { Row }
+import server/db { Tx }
+import server/http { Created }
+import server/row
+import server/row_ids { Id }
+import server/verbs { Verbs }
+import ./access { Cleanouts, Milker }
+import ./entries
+import ./tanks
+
+pub fn add_routes(edit router: http.Router<Text>) {
+  router.change("POST /cleanouts", record_cleanout)
+}
+
+data Cleanout is Json, Row {
+  id: Id<Cleanouts>,
+  tank_id: Int,
+  at: Moment,
+  recorded_by: Int,
+  recorded_at: Moment,
+}
+
+data NewCleanout is Json { tank_id: Int, at: Moment }
+
+fn record_cleanout(milker: Milker, edit tx: Tx, new: NewCleanout) -> Created<Cleanout> {
+  now = entries.recording_time(new.at)
+  tanks.must_exist(edit tx, new.tank_id)
+
+  Created(row.required(tx.execute_one<Cleanout>("""
+    insert into {access.cleanouts_for(milker)} (tank_id, at, recorded_by, recorded_at)
+    values ({new.tank_id}, {new.at}, {milker.id}, {now})
+    returning *
+    """)))
+}

@@ -1,0 +1,26 @@
+import keys
+import server/scenarios
+import ./access { Role }
+import ./dairy { fake_keys, hire, new_tank, open_farm, with_server }
+
+with scenarios, Keys, KeyChecks = fake_keys()
+
+test "a cleanout needs a known tank, and a time that's given and has passed" {
+  with_server(() => {
+    (farm, tank) = (open_farm(), new_tank("North"))
+    expect farm.clean(99, at: 0).status() == 404
+    expect farm.clean(tank, at: 682).text_at("code") == "future"
+    expect farm.milker.post("/cleanouts", `{"tank_id":1}`).status() == 400
+    expect farm.clean(tank, at: 681).status() == 201
+  })
+}
+
+test "only a milker records a cleanout" {
+  with_server(() => {
+    body = dairy.cleanout(new_tank("North"), at: 0).finish()
+    for role in Role.all {
+      status = hire(role.name, role).post("/cleanouts", body).status()
+      expect status == if role == :milker { 201 } else { 403 }
+    }
+  })
+}
