@@ -154,3 +154,14 @@ pub Cleanouts is row_ids.Table {
 
 pub fn cleanouts() -> sql.Rows<Cleanouts> { Cleanouts.rows().read_only() }
 pub fn cleanouts_for(_: Milker) -> Editable<Cleanouts> { Cleanouts.rows() }
+
+pub type Transfers {}
+Transfers is tables.Shared { name = "transfer" }
+
+pub Transfers is row_ids.Table {
+  Key = Int
+  fn column() -> row_ids.Column { Transfers.whole().ids_in("id") }
+}
+
+pub fn transfers() -> sql.Rows<Transfers> { Transfers.rows().read_only() }
+pub fn transfers_for(_: Milker) -> Editable<Transfers> { Transfers.rows() }

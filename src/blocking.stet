@@ -33,18 +33,48 @@ fn show_status(_: SignedIn<Text>, edit tx: Tx, id: Int) -> Status {
   Status { tank_id: id, blocked: not causes.is_empty(), causes }
 }
 
+// Follows the milk backward. A row of `span` says that all that entered a tank from `since` to
+// `until`, both included, has reached the tank that was asked about. The first is that tank since
+// its last cleanout. The latest transfers in a span each lead to two more: the source tank from its
+// last cleanout to the transfer, and what's left of the span before the transfer. Taking only the
+// latest keeps the work in proportion to the transfers, even if a tank is never cleaned, and
+// `union` ends a circle of transfers at one moment.
+//
+// Entries at the same moment could have happened in any order, so this assumes the worst: a
+// cleanout doesn't remove milk that enters or leaves at its own moment.
 fn find_causes(edit tx: Tx, tank_id: Int) -> List<Cause> {
   tx.all<Cause>("""
+    with recursive span (tank_id, since, until) as (
+      select {tank_id}::bigint, coalesce(max(cleanout.at), '-infinity'), 'infinity'::timestamptz
+      from {access.cleanouts()} where cleanout.tank_id = {tank_id}
+      union
+      select earlier.tank_id, earlier.since, earlier.until
+      from span
+      cross join lateral (
+        select transfer.from_tank_id, transfer.at from {access.transfers()}
+        where transfer.to_tank_id = span.tank_id and transfer.at between span.since and span.until
+        order by transfer.at desc fetch first 1 row with ties
+      ) latest
+      cross join lateral (
+        select latest.from_tank_id, coalesce(max(cleanout.at), '-infinity'), latest.at
+        from {access.cleanouts()}
+        where cleanout.tank_id = latest.from_tank_id and cleanout.at < latest.at
+        union all
+        select span.tank_id, span.since, latest.at - interval '1 microsecond'
+      ) earlier (tank_id, since, until)
+    ),
+    reached as (
+      select tank_id, since, max(until) as until from span group by tank_id, since
+    )
     select cow.id as cow_id, cow.tag as cow_tag, treatment.id as treatment_id, treatment.medicine,
       treatment.given_at, treatment.withheld_until,
-      array_agg(milking.id order by milking.id) as milking_ids
-    from {access.milkings()}
+      array_agg(distinct milking.id order by milking.id) as milking_ids
+    from reached
+    join {access.milkings()} on milking.tank_id = reached.tank_id
+      and milking.at between reached.since and reached.until
     join {access.treatments()} on treatment.cow_id = milking.cow_id
       and treatment.given_at <= milking.at and milking.at < treatment.withheld_until
     join {access.cows()} on cow.id = milking.cow_id
-    where milking.tank_id = {tank_id} and milking.at >= (
-      select coalesce(max(cleanout.at), '-infinity') from {access.cleanouts()}
-      where cleanout.tank_id = {tank_id})
     group by cow.id, cow.tag, treatment.id, treatment.medicine, treatment.given_at,
       treatment.withheld_until
     order by cow.id, treatment.id

@@ -1,7 +1,9 @@
 import keys
 import server/scenarios { anonymous }
 import ./access { Role }
-import ./dairy { causes_of, fake_keys, hire, id_of, new_cow, new_tank, open_farm, with_server }
+import ./dairy {
+  Farm, causes_of, fake_keys, hire, id_of, new_cow, new_tank, open_farm, with_server,
+}
 
 with scenarios, Keys, KeyChecks = fake_keys()
 
@@ -74,5 +76,80 @@ test "a tank stays blocked after the cow's period ends, until it's cleaned after
     expect causes_of(north).is_empty()
     _ = farm.milk(cow, north, at: 12)
     expect causes_of(north) == [treatment]
+  })
+}
+
+// Tanks 1 to 4, of which the first got a withheld cow's milk at hour 10.
+fn farm_with_a_blocked_tank() -> Farm {
+  (farm, cow) = (open_farm(), new_cow("A12"))
+  for tank in 1..=4 { expect new_tank("Tank {tank}") == tank }
+  _ = farm.treat(cow, at: 0, hours: 24)
+  _ = farm.milk(cow, 1, at: 10)
+  farm
+}
+
+fn blocked_tanks() -> List<Int> { [1, 2, 3, 4].filter(tank => not causes_of(tank).is_empty()) }
+
+test "a chain of transfers blocks each tank, until that tank is cleaned" {
+  with_server(() => {
+    farm = farm_with_a_blocked_tank()
+    for from in 1..=3 { _ = farm.pump(from, from + 1, at: 10 + from) }
+    expect blocked_tanks() == [1, 2, 3, 4]
+
+    for (tank, left) in [(2, [1, 3, 4][..]), (1, [3, 4][..]), (3, [4][..])] {
+      _ = farm.clean(tank, at: 20)
+      expect blocked_tanks() == left
+    }
+
+    _ = farm.clean(4, at: 20)
+    expect blocked_tanks().is_empty()
+  })
+}
+
+test "milk doesn't go upstream, or through a transfer before it came or after it was cleaned out" {
+  with_server(() => {
+    farm = farm_with_a_blocked_tank()
+    _ = farm.pump(1, 2, at: 9)
+    _ = farm.pump(3, 1, at: 11)
+    _ = farm.clean(1, at: 12)
+    _ = farm.pump(1, 4, at: 13)
+    expect blocked_tanks().is_empty()
+  })
+}
+
+test "milk that comes back blocks a cleaned tank again" {
+  with_server(() => {
+    farm = farm_with_a_blocked_tank()
+    _ = farm.pump(1, 2, at: 11)
+    _ = farm.clean(1, at: 12)
+    _ = farm.pump(2, 1, at: 13)
+    _ = farm.clean(2, at: 14)
+    _ = farm.pump(3, 1, at: 15)
+    expect blocked_tanks() == [1]
+  })
+}
+
+test "entries at the same moment are taken in the order that blocks the most, even in a circle" {
+  with_server(() => {
+    farm = farm_with_a_blocked_tank()
+    for (from, to) in [(3, 2), (2, 3), (1, 2), (4, 2)] { _ = farm.pump(from, to, at: 11) }
+    for tank in 1..=4 { _ = farm.clean(tank, at: 11) }
+    expect blocked_tanks() == [2, 3]
+  })
+}
+
+test "a treatment that's entered late blocks the tanks that its milk is still in" {
+  with_server(() => {
+    farm = farm_with_a_blocked_tank()
+    cow = new_cow("B7")
+    _ = farm.clean(1, at: 11)
+    _ = farm.milk(cow, 2, at: 30)
+    _ = farm.pump(2, 3, at: 31)
+    _ = farm.clean(2, at: 32)
+    _ = farm.pump(3, 4, at: 33)
+    expect blocked_tanks().is_empty()
+
+    late = id_of(farm.treat(cow, at: 29, hours: 2))
+    expect blocked_tanks() == [3, 4] and causes_of(4) == [late]
   })
 }

@@ -55,6 +55,10 @@ pub fn milking(cow: Int, tank: Int, at: Int) -> json.Writer {
   json.object().put("cow_id", cow).put("tank_id", tank).put("at", hour(at))
 }
 
+pub fn transfer(from: Int, to: Int, at: Int) -> json.Writer {
+  json.object().put("from_tank_id", from).put("to_tank_id", to).put("at", hour(at))
+}
+
 pub fn cleanout(tank: Int, at: Int) -> json.Writer {
   json.object().put("tank_id", tank).put("at", hour(at))
 }
@@ -71,6 +75,10 @@ pub fn Farm.treat(self, cow: Int, at: Int, hours: Int) -> Reply {
 
 pub fn Farm.milk(self, cow: Int, tank: Int, at: Int) -> Reply {
   @milker.post("/milkings", milking(cow, tank, at).finish())
+}
+
+pub fn Farm.pump(self, from: Int, to: Int, at: Int) -> Reply {
+  @milker.post("/transfers", transfer(from, to, at).finish())
 }
 
 pub fn Farm.clean(self, tank: Int, at: Int) -> Reply {

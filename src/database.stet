@@ -74,5 +74,18 @@ pub Migrations is db.Schema {
         create index cleanout_by_tank on cleanout (tank_id, at)
         """,
     ),
+    db.step(
+      "create_transfer",
+      """
+        create table transfer (
+          id bigserial primary key,
+          from_tank_id bigint not null references tank,
+          to_tank_id bigint not null references tank check (to_tank_id <> from_tank_id),
+          at timestamptz not null,
+          recorded_by bigint not null references account,
+          recorded_at timestamptz not null check (recorded_at >= at));
+        create index transfer_by_destination on transfer (to_tank_id, at)
+        """,
+    ),
   ]
 }

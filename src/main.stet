@@ -16,6 +16,7 @@ import ./cows
 import ./database
 import ./milkings
 import ./tanks
+import ./transfers
 import ./treatments
 
 fn add_routes(edit router: http.Router<Text>) {
@@ -26,6 +27,7 @@ fn add_routes(edit router: http.Router<Text>) {
   milkings.add_routes(edit router)
   blocking.add_routes(edit router)
   cleanouts.add_routes(edit router)
+  transfers.add_routes(edit router)
   router.health("/healthz", () => true)
 }
 

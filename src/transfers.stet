@@ -1,0 +1,42 @@
+// Milkers record that milk was moved from one tank to another. A transfer out of a blocked tank is
+// never refused, since it has already happened.
+import error
+import json { Json }
+import sql { Row }
+import server/db { Tx }
+import server/http { Created }
+import server/row
+import server/row_ids { Id }
+import server/verbs { Verbs }
+import ./access { Milker, Transfers }
+import ./entries
+import ./tanks
+
+pub fn add_routes(edit router: http.Router<Text>) {
+  router.change("POST /transfers", record_transfer)
+}
+
+data Transfer is Json, Row {
+  id: Id<Transfers>,
+  from_tank_id: Int,
+  to_tank_id: Int,
+  at: Moment,
+  recorded_by: Int,
+  recorded_at: Moment,
+}
+
+data NewTransfer is Json { from_tank_id: Int, to_tank_id: Int, at: Moment }
+
+fn record_transfer(milker: Milker, edit tx: Tx, new: NewTransfer) -> Created<Transfer> {
+  error.check(new.from_tank_id != new.to_tank_id, "A transfer needs two different tanks.")
+  now = entries.recording_time(new.at)
+  tanks.must_exist(edit tx, new.from_tank_id)
+  tanks.must_exist(edit tx, new.to_tank_id)
+
+  Created(row.required(tx.execute_one<Transfer>("""
+    insert into {access.transfers_for(milker)}
+      (from_tank_id, to_tank_id, at, recorded_by, recorded_at)
+    values ({new.from_tank_id}, {new.to_tank_id}, {new.at}, {milker.id}, {now})
+    returning *
+    """)))
+}
