@@ -122,6 +122,9 @@ pub fn tanks() -> sql.Rows<Tanks> { Tanks.rows().read_only() }
 pub fn tanks_for(_: Worker) -> Editable<Tanks> { Tanks.rows() }
 pub fn tanks_to_rename(_: Manager) -> Editable<Tanks> { Tanks.rows() }
 
+// ## Entries
+// A standing entry is one that hasn't been voided. Only those may decide anything.
+
 pub type Treatments {}
 Treatments is tables.Shared { name = "treatment" }
 
@@ -131,6 +134,7 @@ pub Treatments is row_ids.Table {
 }
 
 pub fn treatments() -> sql.Rows<Treatments> { Treatments.rows().read_only() }
+pub fn standing_treatments() -> sql.Rows<Treatments> { treatments().where("voided_at is null") }
 pub fn treatments_for(_: Veterinarian) -> Editable<Treatments> { Treatments.rows() }
 
 pub type Milkings {}
@@ -142,6 +146,7 @@ pub Milkings is row_ids.Table {
 }
 
 pub fn milkings() -> sql.Rows<Milkings> { Milkings.rows().read_only() }
+pub fn standing_milkings() -> sql.Rows<Milkings> { milkings().where("voided_at is null") }
 pub fn milkings_for(_: Milker) -> Editable<Milkings> { Milkings.rows() }
 
 pub type Cleanouts {}
@@ -153,6 +158,7 @@ pub Cleanouts is row_ids.Table {
 }
 
 pub fn cleanouts() -> sql.Rows<Cleanouts> { Cleanouts.rows().read_only() }
+pub fn standing_cleanouts() -> sql.Rows<Cleanouts> { cleanouts().where("voided_at is null") }
 pub fn cleanouts_for(_: Milker) -> Editable<Cleanouts> { Cleanouts.rows() }
 
 pub type Transfers {}
@@ -164,4 +170,5 @@ pub Transfers is row_ids.Table {
 }
 
 pub fn transfers() -> sql.Rows<Transfers> { Transfers.rows().read_only() }
+pub fn standing_transfers() -> sql.Rows<Transfers> { transfers().where("voided_at is null") }
 pub fn transfers_for(_: Milker) -> Editable<Transfers> { Transfers.rows() }

@@ -46,18 +46,18 @@ fn find_causes(edit tx: Tx, tank_id: Int) -> List<Cause> {
   tx.all<Cause>("""
     with recursive span (tank_id, since, until) as (
       select {tank_id}::bigint, coalesce(max(cleanout.at), '-infinity'), 'infinity'::timestamptz
-      from {access.cleanouts()} where cleanout.tank_id = {tank_id}
+      from {access.standing_cleanouts()} where cleanout.tank_id = {tank_id}
       union
       select earlier.tank_id, earlier.since, earlier.until
       from span
       cross join lateral (
-        select transfer.from_tank_id, transfer.at from {access.transfers()}
+        select transfer.from_tank_id, transfer.at from {access.standing_transfers()}
         where transfer.to_tank_id = span.tank_id and transfer.at between span.since and span.until
         order by transfer.at desc fetch first 1 row with ties
       ) latest
       cross join lateral (
         select latest.from_tank_id, coalesce(max(cleanout.at), '-infinity'), latest.at
-        from {access.cleanouts()}
+        from {access.standing_cleanouts()}
         where cleanout.tank_id = latest.from_tank_id and cleanout.at < latest.at
         union all
         select span.tank_id, span.since, latest.at - interval '1 microsecond'
@@ -70,9 +70,9 @@ fn find_causes(edit tx: Tx, tank_id: Int) -> List<Cause> {
       treatment.given_at, treatment.withheld_until,
       array_agg(distinct milking.id order by milking.id) as milking_ids
     from reached
-    join {access.milkings()} on milking.tank_id = reached.tank_id
+    join {access.standing_milkings()} on milking.tank_id = reached.tank_id
       and milking.at between reached.since and reached.until
-    join {access.treatments()} on treatment.cow_id = milking.cow_id
+    join {access.standing_treatments()} on treatment.cow_id = milking.cow_id
       and treatment.given_at <= milking.at and milking.at < treatment.withheld_until
     join {access.cows()} on cow.id = milking.cow_id
     group by cow.id, cow.tag, treatment.id, treatment.medicine, treatment.given_at,

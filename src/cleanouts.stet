@@ -1,4 +1,5 @@
 // Milkers record that a tank was emptied and cleaned.
+import format { Flat }
 import json { Json }
 import sql { Row }
 import server/db { Tx }
@@ -7,20 +8,15 @@ import server/row
 import server/row_ids { Id }
 import server/verbs { Verbs }
 import ./access { Cleanouts, Milker }
-import ./entries
+import ./entries { Trail, Voiding }
 import ./tanks
 
 pub fn add_routes(edit router: http.Router<Text>) {
   router.change("POST /cleanouts", record_cleanout)
+  router.change("POST /cleanouts/:id/void", void_cleanout)
 }
 
-data Cleanout is Json, Row {
-  id: Id<Cleanouts>,
-  tank_id: Int,
-  at: Moment,
-  recorded_by: Int,
-  recorded_at: Moment,
-}
+data Cleanout is Json, Row { id: Id<Cleanouts>, tank_id: Int, at: Moment, trail: Flat<Trail> }
 
 data NewCleanout is Json { tank_id: Int, at: Moment }
 
@@ -33,4 +29,8 @@ fn record_cleanout(milker: Milker, edit tx: Tx, new: NewCleanout) -> Created<Cle
     values ({new.tank_id}, {new.at}, {milker.id}, {now})
     returning *
     """)))
+}
+
+fn void_cleanout(milker: Milker, edit tx: Tx, id: Int, voiding: Voiding) {
+  entries.void(edit tx, access.cleanouts_for(milker), id, milker.id, voiding.reason)
 }

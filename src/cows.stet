@@ -52,7 +52,8 @@ data CowStatus is Json { id: Id<Cows>, tag: Text, withheld: Bool, withheld_until
 
 fn show_cow(_: SignedIn<Text>, edit tx: Tx, id: Int) -> CowStatus {
   cow = find(edit tx, id)
-  ends = tx.all<Moment>("select withheld_until from {access.treatments()} where cow_id = {id}")
+  ends =
+    tx.all<Moment>("select withheld_until from {access.standing_treatments()} where cow_id = {id}")
   until = withholding.withheld_until(ends, Clock.now())
   CowStatus { id: cow.id, tag: cow.tag, withheld: until is not none, withheld_until: until }
 }

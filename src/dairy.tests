@@ -94,3 +94,8 @@ pub fn causes_of(tank: Int) -> List<Int> {
   expect status.json_at("blocked") == "{count > 0}"
   List.filled_by(count, i => status.int_at("causes.{i}.treatment_id"))
 }
+
+// Takes an entry's path, such as "/milkings/1".
+pub fn strike_out(client: TestClient, entry: Str) -> Reply {
+  client.post("{entry}/void", `{"reason":"a slip"}`)
+}

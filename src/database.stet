@@ -1,5 +1,6 @@
 // The tables.
 import server/db
+import server/db_rules
 import server/idempotency_sql
 
 pub type Migrations {}
@@ -87,5 +88,64 @@ pub Migrations is db.Schema {
         create index transfer_by_destination on transfer (to_tank_id, at)
         """,
     ),
+    db.step(
+      "add_voiding",
+      """
+        alter table treatment
+          add voided_by bigint references account, add voided_at timestamptz, add void_reason text,
+          add check (num_nulls(voided_by, voided_at, void_reason) in (0, 3));
+        alter table milking
+          add voided_by bigint references account, add voided_at timestamptz, add void_reason text,
+          add check (num_nulls(voided_by, voided_at, void_reason) in (0, 3));
+        alter table transfer
+          add voided_by bigint references account, add voided_at timestamptz, add void_reason text,
+          add check (num_nulls(voided_by, voided_at, void_reason) in (0, 3));
+        alter table cleanout
+          add voided_by bigint references account, add voided_at timestamptz, add void_reason text,
+          add check (num_nulls(voided_by, voided_at, void_reason) in (0, 3))
+        """,
+    ),
+    db_rules.on_update(
+      "treatment_is_only_voided",
+      "treatment",
+      """
+        old.voided_at is null and
+        (new.id, new.cow_id, new.medicine, new.given_at, new.withheld_until,
+            new.recorded_by, new.recorded_at) =
+        (old.id, old.cow_id, old.medicine, old.given_at, old.withheld_until,
+            old.recorded_by, old.recorded_at)
+        """,
+    ),
+    db_rules.on_delete("treatment_is_kept", "treatment", "false"),
+    db_rules.on_update(
+      "milking_is_only_voided",
+      "milking",
+      """
+        old.voided_at is null and
+        (new.id, new.cow_id, new.tank_id, new.at, new.recorded_by, new.recorded_at) =
+        (old.id, old.cow_id, old.tank_id, old.at, old.recorded_by, old.recorded_at)
+        """,
+    ),
+    db_rules.on_delete("milking_is_kept", "milking", "false"),
+    db_rules.on_update(
+      "transfer_is_only_voided",
+      "transfer",
+      """
+        old.voided_at is null and
+        (new.id, new.from_tank_id, new.to_tank_id, new.at, new.recorded_by, new.recorded_at) =
+        (old.id, old.from_tank_id, old.to_tank_id, old.at, old.recorded_by, old.recorded_at)
+        """,
+    ),
+    db_rules.on_delete("transfer_is_kept", "transfer", "false"),
+    db_rules.on_update(
+      "cleanout_is_only_voided",
+      "cleanout",
+      """
+        old.voided_at is null and
+        (new.id, new.tank_id, new.at, new.recorded_by, new.recorded_at) =
+        (old.id, old.tank_id, old.at, old.recorded_by, old.recorded_at)
+        """,
+    ),
+    db_rules.on_delete("cleanout_is_kept", "cleanout", "false"),
   ]
 }

@@ -1,6 +1,24 @@
 // What every kind of entry has in common. An entry says when something happened, which may be long
-// before it was recorded.
+// before it was recorded. It's never edited or deleted, and a mistaken one is voided.
 import error
+import json { Json }
+import sql { Row }
+import server/db { Tx }
+import server/row_ids
+import ./access { Editable }
+import ./inputs { Reason }
+
+// Who recorded an entry, and who voided it, if anyone has.
+pub data Trail is Json, Row {
+  recorded_by: Int,
+  recorded_at: Moment,
+  voided_by: Int?,
+  voided_at: Moment?,
+  void_reason: Text?,
+}
+
+// The reason is part of the entry's own row.
+pub Trail is row_ids.Searchable { skip void_reason }
 
 // Returns the time at which an entry is recorded, which is now. Nothing may be recorded ahead of
 // time, or a cleanout that was only planned would clear a tank.
@@ -13,4 +31,26 @@ pub fn recording_time(happened_at: Moment) -> Moment {
   }
 
   now
+}
+
+pub data Voiding is Json { reason: Reason }
+data Entry is Row { id: Int, voided_at: Moment? }
+
+// The row's lock makes a second caller wait, and then see that it's void.
+pub fn void<T: sql.Named>(
+  edit tx: Tx,
+  rows: Editable<T>,
+  id: Int,
+  account_id: Int,
+  reason: Reason,
+) {
+  entry = tx.find_for_update<Entry>(rows, id) else fail error.not_found("There's no such entry.")
+  if entry.voided_at is not none {
+    fail error.conflict("That entry has already been voided.", code: "already_void")
+  }
+
+  tx.must_change("""
+    update {rows} set voided_by = {account_id}, voided_at = {Clock.now()}, void_reason = {reason}
+    where id = {id}
+    """)
 }

@@ -1,5 +1,6 @@
 // Milkers record which tank each cow was milked into. A withheld cow's milking is never refused,
 // since it has already happened, and it's what blocks the tank.
+import format { Flat }
 import json { Json }
 import sql { Row }
 import server/db { Tx }
@@ -9,11 +10,12 @@ import server/row_ids { Id }
 import server/verbs { Verbs }
 import ./access { Milker, Milkings }
 import ./cows
-import ./entries
+import ./entries { Trail, Voiding }
 import ./tanks
 
 pub fn add_routes(edit router: http.Router<Text>) {
   router.change("POST /milkings", record_milking)
+  router.change("POST /milkings/:id/void", void_milking)
 }
 
 data Milking is Json, Row {
@@ -21,8 +23,7 @@ data Milking is Json, Row {
   cow_id: Int,
   tank_id: Int,
   at: Moment,
-  recorded_by: Int,
-  recorded_at: Moment,
+  trail: Flat<Trail>,
 }
 
 data NewMilking is Json { cow_id: Int, tank_id: Int, at: Moment }
@@ -37,4 +38,8 @@ fn record_milking(milker: Milker, edit tx: Tx, new: NewMilking) -> Created<Milki
     values ({new.cow_id}, {new.tank_id}, {new.at}, {milker.id}, {now})
     returning *
     """)))
+}
+
+fn void_milking(milker: Milker, edit tx: Tx, id: Int, voiding: Voiding) {
+  entries.void(edit tx, access.milkings_for(milker), id, milker.id, voiding.reason)
 }

@@ -1,6 +1,7 @@
 // Milkers record that milk was moved from one tank to another. A transfer out of a blocked tank is
 // never refused, since it has already happened.
 import error
+import format { Flat }
 import json { Json }
 import sql { Row }
 import server/db { Tx }
@@ -9,11 +10,12 @@ import server/row
 import server/row_ids { Id }
 import server/verbs { Verbs }
 import ./access { Milker, Transfers }
-import ./entries
+import ./entries { Trail, Voiding }
 import ./tanks
 
 pub fn add_routes(edit router: http.Router<Text>) {
   router.change("POST /transfers", record_transfer)
+  router.change("POST /transfers/:id/void", void_transfer)
 }
 
 data Transfer is Json, Row {
@@ -21,8 +23,7 @@ data Transfer is Json, Row {
   from_tank_id: Int,
   to_tank_id: Int,
   at: Moment,
-  recorded_by: Int,
-  recorded_at: Moment,
+  trail: Flat<Trail>,
 }
 
 data NewTransfer is Json { from_tank_id: Int, to_tank_id: Int, at: Moment }
@@ -39,4 +40,8 @@ fn record_transfer(milker: Milker, edit tx: Tx, new: NewTransfer) -> Created<Tra
     values ({new.from_tank_id}, {new.to_tank_id}, {new.at}, {milker.id}, {now})
     returning *
     """)))
+}
+
+fn void_transfer(milker: Milker, edit tx: Tx, id: Int, voiding: Voiding) {
+  entries.void(edit tx, access.transfers_for(milker), id, milker.id, voiding.reason)
 }

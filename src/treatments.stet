@@ -1,4 +1,5 @@
 // Veterinarians record the medicine that a cow is given, and how long her milk is withheld.
+import format { Flat }
 import json { Json }
 import sql { Row }
 import server/db { Tx }
@@ -8,12 +9,13 @@ import server/row_ids { Id }
 import server/verbs { Verbs }
 import ./access { Treatments, Veterinarian }
 import ./cows
-import ./entries
+import ./entries { Trail, Voiding }
 import ./inputs { Name }
 import ./withholding { Hours }
 
 pub fn add_routes(edit router: http.Router<Text>) {
   router.change("POST /treatments", record_treatment)
+  router.change("POST /treatments/:id/void", void_treatment)
 }
 
 data Treatment is Json, Row {
@@ -22,8 +24,7 @@ data Treatment is Json, Row {
   medicine: Text,
   given_at: Moment,
   withheld_until: Moment,
-  recorded_by: Int,
-  recorded_at: Moment,
+  trail: Flat<Trail>,
 }
 
 data NewTreatment is Json { cow_id: Int, medicine: Name, given_at: Moment, withhold_hours: Hours }
@@ -39,4 +40,8 @@ fn record_treatment(vet: Veterinarian, edit tx: Tx, new: NewTreatment) -> Create
     values ({new.cow_id}, {new.medicine}, {new.given_at}, {until}, {vet.id}, {now})
     returning *
     """)))
+}
+
+fn void_treatment(vet: Veterinarian, edit tx: Tx, id: Int, voiding: Voiding) {
+  entries.void(edit tx, access.treatments_for(vet), id, vet.id, voiding.reason)
 }
