@@ -8,7 +8,7 @@ import server/row
 import server/row_ids { Id }
 import server/verbs { Verbs }
 import ./access { Cleanouts, Milker }
-import ./entries { Trail, Voiding }
+import ./entries { Correction, Trail, Voiding }
 import ./tanks
 
 pub fn add_routes(edit router: http.Router<Text>) {
@@ -18,14 +18,19 @@ pub fn add_routes(edit router: http.Router<Text>) {
 
 data Cleanout is Json, Row { id: Id<Cleanouts>, tank_id: Int, at: Moment, trail: Flat<Trail> }
 
-data NewCleanout is Json { tank_id: Int, at: Moment }
+data NewCleanout is Json { tank_id: Int, at: Moment, corrects: Correction? }
 
 fn record_cleanout(milker: Milker, edit tx: Tx, new: NewCleanout) -> Created<Cleanout> {
   now = entries.recording_time(new.at)
   tanks.must_exist(edit tx, new.tank_id)
 
+  rows = access.cleanouts_for(milker)
+  if new.corrects is some(mistake) {
+    entries.void(edit tx, rows, mistake.id, milker.id, mistake.reason)
+  }
+
   Created(row.required(tx.execute_one<Cleanout>("""
-    insert into {access.cleanouts_for(milker)} (tank_id, at, recorded_by, recorded_at)
+    insert into {rows} (tank_id, at, recorded_by, recorded_at)
     values ({new.tank_id}, {new.at}, {milker.id}, {now})
     returning *
     """)))

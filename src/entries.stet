@@ -34,6 +34,11 @@ pub fn recording_time(happened_at: Moment) -> Moment {
 }
 
 pub data Voiding is Json { reason: Reason }
+
+// Names the entry that a new one replaces. Both changes are in one transaction, since a tank would
+// look clear between voiding a treatment and entering it again.
+pub data Correction is Json { id: Int, reason: Reason }
+
 data Entry is Row { id: Int, voided_at: Moment? }
 
 // The row's lock makes a second caller wait, and then see that it's void.

@@ -1,6 +1,6 @@
 import keys
 import tasks
-import server/scenarios { TestClient }
+import server/scenarios { Reply, TestClient }
 import server/test_db
 import ./access { Role }
 import ./dairy {
@@ -61,6 +61,58 @@ test "when two milkers void an entry at once, only one is recorded" {
 
     winner = if statuses[0] == 204 { "3" } else { "4" }
     expect test_db.rows("select voided_by from milking") == [[winner]]
+  })
+}
+
+fn correct(client: TestClient, kind: Str, take body: json.Writer) -> Reply {
+  client.post(
+    "/{kind}",
+    body.object("corrects", json.object().put("id", 1).put("reason", "a slip")).finish(),
+  )
+}
+
+test "a correction replaces an entry of any kind, once" {
+  with_server(() => {
+    (farm, east) = (farm_with_one_of_each(), new_tank("East"))
+    expect correct(farm.vet, "treatments", dairy.treatment(1, at: 1, hours: 5)).status() == 201
+    expect causes_of(2) == [2]
+    expect correct(farm.milker, "transfers", dairy.transfer(1, east, at: 2)).status() == 201
+    expect causes_of(2).is_empty() and causes_of(east) == [2]
+    expect correct(farm.milker, "cleanouts", dairy.cleanout(2, at: 3)).status() == 201
+    expect causes_of(1) == [2]
+    expect correct(farm.milker, "milkings", dairy.milking(1, 2, at: 4)).status() == 201
+    expect causes_of(1).is_empty() and causes_of(2) == [2]
+
+    again = correct(farm.milker, "milkings", dairy.milking(1, 1, at: 4))
+    expect again.text_at("code") == "already_void" and causes_of(1).is_empty()
+  })
+}
+
+test "a correction that's refused leaves the old entry standing" {
+  with_server(() => {
+    farm = farm_with_one_of_each()
+    expect correct(farm.vet, "treatments", dairy.treatment(99, at: 0, hours: 5)).status() == 404
+    expect causes_of(2) == [1]
+  })
+}
+
+test "whatever fails, a tank never looks clear during a correction, and a retry makes it once" {
+  set_time_limit(5m)
+  with_server(() => {
+    farm = farm_with_one_of_each()
+    vet = farm.vet.with_header("idempotency-key", "k")
+    _ = simulate(() => tasks.map_index(3, i => {
+      if i == 0 {
+        _ = correct(vet, "treatments", dairy.treatment(1, at: 0, hours: 5))
+      } else {
+        status = farm.milker.get("/tanks/2/status")
+        if status.end is :status(200) { expect status.int_at("causes.size") == 1 }
+      }
+    }))
+
+    corrected = correct(vet, "treatments", dairy.treatment(1, at: 0, hours: 5))
+    expect causes_of(2) == [corrected.int_at("id")]
+    expect test_db.rows("select count(*) from treatment") == [["2"]]
   })
 }
 

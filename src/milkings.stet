@@ -10,7 +10,7 @@ import server/row_ids { Id }
 import server/verbs { Verbs }
 import ./access { Milker, Milkings }
 import ./cows
-import ./entries { Trail, Voiding }
+import ./entries { Correction, Trail, Voiding }
 import ./tanks
 
 pub fn add_routes(edit router: http.Router<Text>) {
@@ -26,15 +26,20 @@ data Milking is Json, Row {
   trail: Flat<Trail>,
 }
 
-data NewMilking is Json { cow_id: Int, tank_id: Int, at: Moment }
+data NewMilking is Json { cow_id: Int, tank_id: Int, at: Moment, corrects: Correction? }
 
 fn record_milking(milker: Milker, edit tx: Tx, new: NewMilking) -> Created<Milking> {
   now = entries.recording_time(new.at)
   cows.must_exist(edit tx, new.cow_id)
   tanks.must_exist(edit tx, new.tank_id)
 
+  rows = access.milkings_for(milker)
+  if new.corrects is some(mistake) {
+    entries.void(edit tx, rows, mistake.id, milker.id, mistake.reason)
+  }
+
   Created(row.required(tx.execute_one<Milking>("""
-    insert into {access.milkings_for(milker)} (cow_id, tank_id, at, recorded_by, recorded_at)
+    insert into {rows} (cow_id, tank_id, at, recorded_by, recorded_at)
     values ({new.cow_id}, {new.tank_id}, {new.at}, {milker.id}, {now})
     returning *
     """)))

@@ -10,7 +10,7 @@ import server/row
 import server/row_ids { Id }
 import server/verbs { Verbs }
 import ./access { Milker, Transfers }
-import ./entries { Trail, Voiding }
+import ./entries { Correction, Trail, Voiding }
 import ./tanks
 
 pub fn add_routes(edit router: http.Router<Text>) {
@@ -26,7 +26,7 @@ data Transfer is Json, Row {
   trail: Flat<Trail>,
 }
 
-data NewTransfer is Json { from_tank_id: Int, to_tank_id: Int, at: Moment }
+data NewTransfer is Json { from_tank_id: Int, to_tank_id: Int, at: Moment, corrects: Correction? }
 
 fn record_transfer(milker: Milker, edit tx: Tx, new: NewTransfer) -> Created<Transfer> {
   error.check(new.from_tank_id != new.to_tank_id, "A transfer needs two different tanks.")
@@ -34,8 +34,13 @@ fn record_transfer(milker: Milker, edit tx: Tx, new: NewTransfer) -> Created<Tra
   tanks.must_exist(edit tx, new.from_tank_id)
   tanks.must_exist(edit tx, new.to_tank_id)
 
+  rows = access.transfers_for(milker)
+  if new.corrects is some(mistake) {
+    entries.void(edit tx, rows, mistake.id, milker.id, mistake.reason)
+  }
+
   Created(row.required(tx.execute_one<Transfer>("""
-    insert into {access.transfers_for(milker)}
+    insert into {rows}
       (from_tank_id, to_tank_id, at, recorded_by, recorded_at)
     values ({new.from_tank_id}, {new.to_tank_id}, {new.at}, {milker.id}, {now})
     returning *

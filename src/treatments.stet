@@ -9,7 +9,7 @@ import server/row_ids { Id }
 import server/verbs { Verbs }
 import ./access { Treatments, Veterinarian }
 import ./cows
-import ./entries { Trail, Voiding }
+import ./entries { Correction, Trail, Voiding }
 import ./inputs { Name }
 import ./withholding { Hours }
 
@@ -27,15 +27,26 @@ data Treatment is Json, Row {
   trail: Flat<Trail>,
 }
 
-data NewTreatment is Json { cow_id: Int, medicine: Name, given_at: Moment, withhold_hours: Hours }
+data NewTreatment is Json {
+  cow_id: Int,
+  medicine: Name,
+  given_at: Moment,
+  withhold_hours: Hours,
+  corrects: Correction?,
+}
 
 fn record_treatment(vet: Veterinarian, edit tx: Tx, new: NewTreatment) -> Created<Treatment> {
   now = entries.recording_time(new.given_at)
   cows.must_exist(edit tx, new.cow_id)
 
+  rows = access.treatments_for(vet)
+  if new.corrects is some(mistake) {
+    entries.void(edit tx, rows, mistake.id, vet.id, mistake.reason)
+  }
+
   until = withholding.period_end(new.given_at, new.withhold_hours)
   Created(row.required(tx.execute_one<Treatment>("""
-    insert into {access.treatments_for(vet)}
+    insert into {rows}
       (cow_id, medicine, given_at, withheld_until, recorded_by, recorded_at)
     values ({new.cow_id}, {new.medicine}, {new.given_at}, {until}, {vet.id}, {now})
     returning *
