@@ -153,3 +153,27 @@ test "a treatment that's entered late blocks the tanks that its milk is still in
     expect blocked_tanks() == [3, 4] and causes_of(4) == [late]
   })
 }
+
+test "entries a microsecond apart keep their order" {
+  with_server(() => {
+    farm = farm_with_a_blocked_tank()
+    for (from, to, micros) in [(2, 4, 0), (1, 2, 1), (3, 2, 2), (2, 3, 3)] {
+      body = json.object().put("from_tank_id", from).put("to_tank_id", to)
+      _ = farm.milker.post("/transfers", body.put("at", dairy.hour(11) + 1us * micros).finish())
+    }
+
+    expect blocked_tanks() == [1, 2, 3]
+  })
+}
+
+test "the earliest time that can be written is like any other" {
+  with_server(() => {
+    (farm, _, tank) = (open_farm(), new_cow("A12"), new_tank("North"))
+    treatment = farm.vet.post(
+      "/treatments",
+      `{"cow_id":1,"medicine":"Garlic","given_at":"0000-01-01T00:00:00Z","withhold_hours":1}`,
+    )
+    _ = farm.milker.post("/milkings", `{"cow_id":1,"tank_id":1,"at":"0000-01-01T00:30:00Z"}`)
+    expect causes_of(tank) == [id_of(treatment)]
+  })
+}
