@@ -37,6 +37,16 @@ test "a voided entry no longer counts" {
   })
 }
 
+test "voiding a cleanout blocks the tanks downstream of it too" {
+  with_server(() => {
+    (farm, east) = (farm_with_one_of_each(), new_tank("East"))
+    _ = farm.pump(1, east, at: 4)
+    expect causes_of(east).is_empty()
+    _ = strike_out(farm.milker, "/cleanouts/1")
+    expect causes_of(east) == [1]
+  })
+}
+
 test "only the role that records an entry voids it, with a reason" {
   with_server(() => {
     farm = farm_with_one_of_each()
