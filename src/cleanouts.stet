@@ -1,19 +1,23 @@
 // Milkers record that a tank was emptied and cleaned.
+import error
 import format { Flat }
 import json { Json }
 import sql { Row }
-import server/db { Tx }
-import server/http { Created }
+import server/db { Page, Tx }
+import server/http { Created, SignedIn }
 import server/row
 import server/row_ids { Id }
 import server/verbs { Verbs }
 import ./access { Cleanouts, Milker }
 import ./entries { Correction, Trail, Voiding }
+import ./inputs { Paging }
 import ./tanks
 
 pub fn add_routes(edit router: http.Router<Text>) {
   router.change("POST /cleanouts", record_cleanout)
   router.change("POST /cleanouts/:id/void", void_cleanout)
+  router.read("GET /cleanouts", list_cleanouts)
+  router.query("GET /cleanouts/:id", show_cleanout)
 }
 
 data Cleanout is Json, Row { id: Id<Cleanouts>, tank_id: Int, at: Moment, trail: Flat<Trail> }
@@ -38,4 +42,16 @@ fn record_cleanout(milker: Milker, edit tx: Tx, new: NewCleanout) -> Created<Cle
 
 fn void_cleanout(milker: Milker, edit tx: Tx, id: Int, voiding: Voiding) {
   entries.void(edit tx, access.cleanouts_for(milker), id, milker.id, voiding.reason)
+}
+
+data Filter is http.Query { tank_id: Int? = none }
+
+fn list_cleanouts(_: SignedIn<Text>, filter: Filter, paging: Paging) -> Page<Cleanout> {
+  var rows = access.cleanouts()
+  if filter.tank_id is some(id) { rows = rows.where("tank_id = {id}") }
+  db.page<Cleanout>(rows, "at desc, id desc", paging.page())
+}
+
+fn show_cleanout(_: SignedIn<Text>, edit tx: Tx, id: Int) -> Cleanout {
+  error.found(tx.find<Cleanout>(access.cleanouts(), id))
 }

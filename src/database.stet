@@ -147,5 +147,16 @@ pub Migrations is db.Schema {
         """,
     ),
     db_rules.on_delete("cleanout_is_kept", "cleanout", "false"),
+    db.step(
+      "index_lists",
+      """
+        create index treatment_by_time on treatment (given_at, id);
+        create index milking_by_time on milking (at, id);
+        create index milking_by_cow on milking (cow_id, at);
+        create index transfer_by_time on transfer (at, id);
+        create index transfer_by_source on transfer (from_tank_id, at);
+        create index cleanout_by_time on cleanout (at, id)
+        """,
+    ),
   ]
 }

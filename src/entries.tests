@@ -74,6 +74,48 @@ test "when two milkers void an entry at once, only one is recorded" {
   })
 }
 
+test "a voided entry stays on record, with who voided it, when and why" {
+  with_server(() => {
+    (farm, collector) = (farm_with_one_of_each(), hire("cleo", :collector))
+    for kind in kinds {
+      expect not collector.get("/{kind}/1").contains("void")
+      _ = strike_out(farm.keeper_of(kind), "/{kind}/1")
+
+      entry = collector.get("/{kind}/1")
+      expect entry.int_at("voided_by") == if kind == "treatments" { 2 } else { 3 }
+      expect entry.text_at("void_reason") == "a slip" and entry.is_time_near("voided_at", 0s)
+      expect collector.get("/{kind}").json_at("items.0") == entry.body
+      expect collector.get("/{kind}/2").status() == 404
+    }
+  })
+}
+
+fn Farm.listed(self, path: Str) -> List<Int> {
+  page = @milker.get(path)
+  List.filled_by(page.int_at("items.size"), i => page.int_at("items.{i}.id"))
+}
+
+test "lists begin with what happened last, and can be narrowed and paged" {
+  with_server(() => {
+    (farm, cow) = (farm_with_one_of_each(), new_cow("B7"))
+    _ = farm.treat(cow, at: 5, hours: 1)
+    _ = farm.milk(cow, 1, at: 0)
+    _ = farm.milk(cow, 2, at: 1)
+    _ = farm.pump(2, 1, at: 0)
+    _ = farm.clean(2, at: 0)
+
+    expect farm.listed("/treatments") == [2, 1] and farm.listed("/treatments?cow_id=1") == [1]
+    expect farm.listed("/milkings") == [3, 1, 2] and farm.listed("/milkings?cow_id=2") == [3, 2]
+    expect farm.listed("/milkings?cow_id=2&tank_id=1") == [2]
+    expect farm.listed("/transfers") == [1, 2] and farm.listed("/transfers?to_tank_id=1") == [2]
+    expect farm.listed("/transfers?from_tank_id=1") == [1]
+    expect farm.listed("/cleanouts") == [1, 2] and farm.listed("/cleanouts?tank_id=2") == [2]
+
+    next = farm.milker.get("/milkings?limit=1").text_at("next")
+    expect farm.listed("/milkings?after={next}") == [1, 2]
+  })
+}
+
 fn correct(client: TestClient, kind: Str, take body: json.Writer) -> Reply {
   client.post(
     "/{kind}",

@@ -1,21 +1,25 @@
 // Milkers record which tank each cow was milked into. A withheld cow's milking is never refused,
 // since it has already happened, and it's what blocks the tank.
+import error
 import format { Flat }
 import json { Json }
 import sql { Row }
-import server/db { Tx }
-import server/http { Created }
+import server/db { Page, Tx }
+import server/http { Created, SignedIn }
 import server/row
 import server/row_ids { Id }
 import server/verbs { Verbs }
 import ./access { Milker, Milkings }
 import ./cows
 import ./entries { Correction, Trail, Voiding }
+import ./inputs { Paging }
 import ./tanks
 
 pub fn add_routes(edit router: http.Router<Text>) {
   router.change("POST /milkings", record_milking)
   router.change("POST /milkings/:id/void", void_milking)
+  router.read("GET /milkings", list_milkings)
+  router.query("GET /milkings/:id", show_milking)
 }
 
 data Milking is Json, Row {
@@ -47,4 +51,17 @@ fn record_milking(milker: Milker, edit tx: Tx, new: NewMilking) -> Created<Milki
 
 fn void_milking(milker: Milker, edit tx: Tx, id: Int, voiding: Voiding) {
   entries.void(edit tx, access.milkings_for(milker), id, milker.id, voiding.reason)
+}
+
+data Filter is http.Query { cow_id: Int? = none, tank_id: Int? = none }
+
+fn list_milkings(_: SignedIn<Text>, filter: Filter, paging: Paging) -> Page<Milking> {
+  var rows = access.milkings()
+  if filter.cow_id is some(id) { rows = rows.where("cow_id = {id}") }
+  if filter.tank_id is some(id) { rows = rows.where("tank_id = {id}") }
+  db.page<Milking>(rows, "at desc, id desc", paging.page())
+}
+
+fn show_milking(_: SignedIn<Text>, edit tx: Tx, id: Int) -> Milking {
+  error.found(tx.find<Milking>(access.milkings(), id))
 }

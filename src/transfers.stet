@@ -4,18 +4,21 @@ import error
 import format { Flat }
 import json { Json }
 import sql { Row }
-import server/db { Tx }
-import server/http { Created }
+import server/db { Page, Tx }
+import server/http { Created, SignedIn }
 import server/row
 import server/row_ids { Id }
 import server/verbs { Verbs }
 import ./access { Milker, Transfers }
 import ./entries { Correction, Trail, Voiding }
+import ./inputs { Paging }
 import ./tanks
 
 pub fn add_routes(edit router: http.Router<Text>) {
   router.change("POST /transfers", record_transfer)
   router.change("POST /transfers/:id/void", void_transfer)
+  router.read("GET /transfers", list_transfers)
+  router.query("GET /transfers/:id", show_transfer)
 }
 
 data Transfer is Json, Row {
@@ -49,4 +52,17 @@ fn record_transfer(milker: Milker, edit tx: Tx, new: NewTransfer) -> Created<Tra
 
 fn void_transfer(milker: Milker, edit tx: Tx, id: Int, voiding: Voiding) {
   entries.void(edit tx, access.transfers_for(milker), id, milker.id, voiding.reason)
+}
+
+data Filter is http.Query { from_tank_id: Int? = none, to_tank_id: Int? = none }
+
+fn list_transfers(_: SignedIn<Text>, filter: Filter, paging: Paging) -> Page<Transfer> {
+  var rows = access.transfers()
+  if filter.from_tank_id is some(id) { rows = rows.where("from_tank_id = {id}") }
+  if filter.to_tank_id is some(id) { rows = rows.where("to_tank_id = {id}") }
+  db.page<Transfer>(rows, "at desc, id desc", paging.page())
+}
+
+fn show_transfer(_: SignedIn<Text>, edit tx: Tx, id: Int) -> Transfer {
+  error.found(tx.find<Transfer>(access.transfers(), id))
 }

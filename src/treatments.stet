@@ -1,21 +1,24 @@
 // Veterinarians record the medicine that a cow is given, and how long her milk is withheld.
+import error
 import format { Flat }
 import json { Json }
 import sql { Row }
-import server/db { Tx }
-import server/http { Created }
+import server/db { Page, Tx }
+import server/http { Created, SignedIn }
 import server/row
 import server/row_ids { Id }
 import server/verbs { Verbs }
 import ./access { Treatments, Veterinarian }
 import ./cows
 import ./entries { Correction, Trail, Voiding }
-import ./inputs { Name }
+import ./inputs { Name, Paging }
 import ./withholding { Hours }
 
 pub fn add_routes(edit router: http.Router<Text>) {
   router.change("POST /treatments", record_treatment)
   router.change("POST /treatments/:id/void", void_treatment)
+  router.read("GET /treatments", list_treatments)
+  router.query("GET /treatments/:id", show_treatment)
 }
 
 data Treatment is Json, Row {
@@ -55,4 +58,16 @@ fn record_treatment(vet: Veterinarian, edit tx: Tx, new: NewTreatment) -> Create
 
 fn void_treatment(vet: Veterinarian, edit tx: Tx, id: Int, voiding: Voiding) {
   entries.void(edit tx, access.treatments_for(vet), id, vet.id, voiding.reason)
+}
+
+data Filter is http.Query { cow_id: Int? = none }
+
+fn list_treatments(_: SignedIn<Text>, filter: Filter, paging: Paging) -> Page<Treatment> {
+  var rows = access.treatments()
+  if filter.cow_id is some(id) { rows = rows.where("cow_id = {id}") }
+  db.page<Treatment>(rows, "given_at desc, id desc", paging.page())
+}
+
+fn show_treatment(_: SignedIn<Text>, edit tx: Tx, id: Int) -> Treatment {
+  error.found(tx.find<Treatment>(access.treatments(), id))
 }
