@@ -1,0 +1,84 @@
+// Tests that cover every route, including any that's added later.
+import json
+import keys
+import tasks
+import server/access_test { Customer }
+import server/request_search
+import server/scenarios { anonymous, kill, start }
+import server/test_db
+import ./access { Role }
+import ./dairy {
+  admin, causes_of, fake_keys, hire, id_of, new_cow, new_tank, open_farm, strike_out, with_server,
+}
+
+with scenarios, Keys, KeyChecks = fake_keys()
+
+test "entries that are made at once all count, and outlast a restart" {
+  with_server(() => {
+    (farm, cow) = (open_farm(), new_cow("A12"))
+    (north, south, east) = (new_tank("North"), new_tank("South"), new_tank("East"))
+    replies = tasks.map_index(5, i => match i {
+      0 => farm.clean(south, at: 4)
+      1 => farm.pump(south, east, at: 3)
+      2 => farm.pump(north, south, at: 2)
+      3 => farm.milk(cow, north, at: 1)
+      else => farm.treat(cow, at: 0, hours: 24)
+    })
+
+    expect replies.all(reply => reply.status() == 201)
+
+    kill()
+    start([])
+    expect causes_of(north) == [1] and causes_of(south).is_empty() and causes_of(east) == [1]
+  })
+}
+
+// Sends each kind of write once, so that the searches below have an example of it.
+fn set_up_staff(name: Str) -> Customer {
+  farm = dairy.Farm {
+    vet: hire("{name} vet", :veterinarian),
+    milker: hire("{name} milker", :milker),
+  }
+
+  (manager, collector) = (hire("{name} manager", :manager), hire("{name} collector", :collector))
+  (cow, north, south) = (new_cow(name), new_tank("{name} north"), new_tank("{name} south"))
+  for _ in 0..2 {
+    _ = farm.treat(cow, at: 0, hours: 24)
+    _ = farm.milk(cow, north, at: 1)
+    _ = farm.pump(north, south, at: 2)
+    _ = farm.clean(north, at: 3)
+  }
+
+  _ = strike_out(farm.vet, "/treatments/{id_of(farm.treat(cow, at: 4, hours: 1))}")
+  _ = strike_out(farm.milker, "/milkings/{id_of(farm.milk(cow, north, at: 5))}")
+  _ = strike_out(farm.milker, "/transfers/{id_of(farm.pump(north, south, at: 6))}")
+  _ = strike_out(farm.milker, "/cleanouts/{id_of(farm.clean(north, at: 7))}")
+
+  spare =
+    manager.post("/accounts", json.object().put("name", name).put("role", Role.milker).finish())
+  _ = manager.post("/accounts/{id_of(spare)}/token", "")
+  _ = manager.delete("/accounts/{id_of(spare)}/token")
+
+  Customer {
+    people: [manager, farm.vet, farm.milker, collector],
+    never_changes: [
+      ([manager, farm.milker, collector], "select * from treatment"),
+      ([manager, farm.vet, collector], "select * from milking"),
+      ([manager, farm.vet, collector], "select * from transfer"),
+      ([manager, farm.vet, collector], "select * from cleanout"),
+      ([farm.vet, farm.milker, collector], "select account::text from account"),
+    ],
+    refused: [(collector, "POST PUT DELETE /*")],
+  }
+}
+
+// There's one dairy, so everyone who's signed in shares its rows.
+test "no route lets in a stranger, or lets one role do another's work" {
+  set_time_limit(10m)
+  access_test.run(with_server, set_up_staff, [:shared("/*")], read_rows: test_db.rows)
+}
+
+test "no request gets a 500" (seed: request_search.Seed) {
+  set_time_limit(10m)
+  request_search.run(with_server, seed, set_up_staff)
+}
