@@ -42,7 +42,13 @@ fn show_status(_: SignedIn<Text>, edit tx: Tx, id: Int) -> Status {
 //
 // Entries at the same moment could have happened in any order, so this assumes the worst: a
 // cleanout doesn't remove milk that enters or leaves at its own moment.
+//
+// `offset 0` makes Postgres join in the order that's written. Left to itself, it starts from every
+// treatment that was ever given, even for a tank that was cleaned an hour ago.
 fn find_causes(edit tx: Tx, tank_id: Int) -> List<Cause> {
+  // Postgres would spend half a second compiling this query, which usually runs in a few ms.
+  _ = tx.one<Text>("select set_config('jit', 'off', true)")
+
   tx.all<Cause>("""
     with recursive span (tank_id, since, until) as (
       select {tank_id}::bigint, coalesce(max(cleanout.at), '-infinity'), 'infinity'::timestamptz
@@ -66,17 +72,24 @@ fn find_causes(edit tx: Tx, tank_id: Int) -> List<Cause> {
     reached as (
       select tank_id, since, max(until) as until from span group by tank_id, since
     )
-    select cow.id as cow_id, cow.tag as cow_tag, treatment.id as treatment_id, treatment.medicine,
-      treatment.given_at, treatment.withheld_until,
-      array_agg(distinct milking.id order by milking.id) as milking_ids
+    select cow.id as cow_id, cow.tag as cow_tag, treated.id as treatment_id, treated.medicine,
+      treated.given_at, treated.withheld_until,
+      array_agg(distinct milked.id order by milked.id) as milking_ids
     from reached
-    join {access.standing_milkings()} on milking.tank_id = reached.tank_id
-      and milking.at between reached.since and reached.until
-    join {access.standing_treatments()} on treatment.cow_id = milking.cow_id
-      and treatment.given_at <= milking.at and milking.at < treatment.withheld_until
-    join {access.cows()} on cow.id = milking.cow_id
-    group by cow.id, cow.tag, treatment.id, treatment.medicine, treatment.given_at,
-      treatment.withheld_until
-    order by cow.id, treatment.id
+    cross join lateral (
+      select milking.id, milking.cow_id, milking.at from {access.standing_milkings()}
+      where milking.tank_id = reached.tank_id and milking.at between reached.since and reached.until
+      offset 0
+    ) milked
+    cross join lateral (
+      select treatment.id, treatment.medicine, treatment.given_at, treatment.withheld_until
+      from {access.standing_treatments()}
+      where treatment.cow_id = milked.cow_id
+        and treatment.given_at <= milked.at and milked.at < treatment.withheld_until
+      offset 0
+    ) treated
+    join {access.cows()} on cow.id = milked.cow_id
+    group by cow.id, cow.tag, treated.id, treated.medicine, treated.given_at, treated.withheld_until
+    order by cow.id, treated.id
     """)
 }

@@ -147,15 +147,15 @@ pub Migrations is db.Schema {
         """,
     ),
     db_rules.on_delete("cleanout_is_kept", "cleanout", "false"),
+    // Transfers and cleanouts have no index by time alone. They're few enough to sort, and Postgres
+    // would use one for a tank's status, and read every other tank's rows at each step of a chain.
     db.step(
       "index_lists",
       """
         create index treatment_by_time on treatment (given_at, id);
         create index milking_by_time on milking (at, id);
         create index milking_by_cow on milking (cow_id, at);
-        create index transfer_by_time on transfer (at, id);
-        create index transfer_by_source on transfer (from_tank_id, at);
-        create index cleanout_by_time on cleanout (at, id)
+        create index transfer_by_source on transfer (from_tank_id, at)
         """,
     ),
   ]
