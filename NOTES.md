@@ -18,3 +18,22 @@
 5. Only veterinarians record or correct treatments, and only milkers record or correct milkings,
    transfers and cleanouts. Someone who isn't signed in sees nothing.
 6. No entry is ever lost or rewritten. A mistaken one stays on record, with who voided it and why.
+
+## Other rules
+- A period includes the moment that the medicine is given, and not the moment that it ends. So a
+  period of 0 hours withholds nothing. The longest is 876,600 hours, a century.
+- Entries with the same time are taken in the order that blocks the most. A cleanout doesn't remove
+  milk that enters or leaves at its own moment, and a chain of transfers at one moment carries milk
+  all the way.
+- A transfer never clears its source, even if it emptied it. Only a cleanout does.
+- Every entry has to give its time, and one that's ahead of the server's clock gets 400, however
+  little. Otherwise a planned cleanout, or one that was sent late with no time, could clear a tank.
+- Milking a withheld cow, or a transfer out of a blocked tank, is recorded and never refused.
+- An entry that names an unknown cow or tank gets 404, and a transfer from a tank to itself gets 400.
+- Any veterinarian may void any treatment, and any milker any of the other entries. A manager can't.
+- Voiding can't be undone, and a second try gets 409. Record the entry again instead.
+- Voiding or correcting a treatment is the only way to shorten a cow's wait.
+- Cows' tags, and tanks' names, are unique regardless of case and of spaces at either end.
+- Names, tags and medicines have up to 200 characters, and reasons up to 2,000.
+- Accounts, cows and tanks are never deleted, and an account's role never changes.
+- Revoking account 1's token doesn't end ADMIN_TOKEN. Change that setting instead.
