@@ -28,6 +28,7 @@
 - A transfer never clears its source, even if it emptied it. Only a cleanout does.
 - Every entry has to give its time, and one that's ahead of the server's clock gets 400, however
   little. Otherwise a planned cleanout, or one that was sent late with no time, could clear a tank.
+- An entry may be any amount late, back to the year 0 in UTC.
 - Milking a withheld cow, or a transfer out of a blocked tank, is recorded and never refused.
 - An entry that names an unknown cow or tank gets 404, and a transfer from a tank to itself gets 400.
 - Any veterinarian may void any treatment, and any milker any of the other entries. A manager can't.

@@ -15,6 +15,14 @@ test "a cleanout needs a known tank, and a time that's given and has passed" {
   })
 }
 
+test "a time that's before the year 0 in UTC is refused" {
+  with_server(() => {
+    (farm, _) = (open_farm(), new_tank("North"))
+    body = `{"tank_id":1,"at":"0000-01-01T00:00:00+00:01"}`
+    expect farm.milker.post("/cleanouts", body).status() == 400
+  })
+}
+
 test "only a milker records a cleanout" {
   with_server(() => {
     body = dairy.cleanout(new_tank("North"), at: 0).finish()

@@ -20,11 +20,15 @@ pub data Trail is Json, Row {
 // The reason is part of the entry's own row.
 pub Trail is row_ids.Searchable { skip void_reason }
 
+// A time zone's offset can reach back past this, to a time that a reply couldn't give in RFC 3339.
+const year_0 = Moment.from_seconds(-62_167_219_200)
+
 // Returns the time at which an entry is recorded, which is now. Nothing may be recorded ahead of
 // time, or a cleanout that was only planned would clear a tank.
 pub fn recording_time(happened_at: Moment) -> Moment {
   claim if succeeds { happened_at <= result }
 
+  error.check(happened_at >= year_0, "That time is before the year 0.")
   now = Clock.now()
   if happened_at > now {
     fail error.bad_request("That time is in the future.", code: "future")
