@@ -1,55 +1,66 @@
-// A slow, plain register, written from the spec's words. It pours the milk forward hour by hour,
-// where the server's query follows it backward, and the two have to agree.
+// A slow, plain register, written from the spec's words. It pours the milk forward moment by
+// moment, where the server's query follows it backward. histories.tests compares the two.
 import json { Json }
-import keys
-import random
-import server/scenarios { Reply }
-import ./dairy { Farm, fake_keys, id_of, new_cow, new_tank, open_farm, strike_out, with_server }
 
-with scenarios, Keys, KeyChecks = fake_keys()
-
-// These are small, so that entries often meet, and often at the same moment.
-const cow_count = 2
-const tank_count = 4
-const hour_count = 8
-
-type Event =
-  | treatment(cow: Int, hours: Int)
+pub type Event =
+  | treatment(cow: Int, medicine: Text, hours: Int)
   | milking(cow: Int, tank: Int)
   | transfer(from: Int, to: Int)
   | cleanout(tank: Int)
 
-data Entry { id: Int, at: Int, event: Event }
-data Residue { treatment: Int, milking: Int }
+pub data Entry { id: Int, at: Moment, event: Event }
+
+pub fn tag_of(cow: Int) -> Text { "Cow {cow}" }
+
+// ## Cows
+
+pub data CowStatus is Json { id: Int, tag: Text, withheld: Bool, withheld_until: Moment? }
+
+pub fn cow_status(entries: [Entry], cow: Int, now: Moment) -> CowStatus {
+  var free_at = now
+  for entry in entries {
+    if entry.event is :treatment(treated, _, hours) and treated == cow {
+      free_at = max(free_at, entry.at + 1h * hours)
+    }
+  }
+
+  withheld = free_at > now
+  withheld_until = if withheld { some(free_at) } else { none }
+  CowStatus { id: cow, tag: tag_of(cow), withheld, withheld_until }
+}
+
+// ## Tanks
+
+pub data Residue { treatment: Int, milking: Int }
 
 // Has a set for each tank, at the tank's id.
-type Contents = List<Set<Residue>>
+pub type Contents = List<Set<Residue>>
 
-fn empty_tanks() -> Contents { List.filled(tank_count + 1, Set<Residue>()) }
+fn empty_tanks(tank_count: Int) -> Contents { List.filled(tank_count + 1, Set<Residue>()) }
 
 fn residues_in_milk(entries: [Entry], milking: Entry, cow: Int) -> List<Residue> {
   entries
     .filter(entry => {
-      entry.event is :treatment(treated, hours)
+      entry.event is :treatment(treated, _, hours)
         and treated == cow
-        and 0 <= milking.at - entry.at < hours
+        and 0s <= milking.at - entry.at < 1h * hours
     })
     .map(entry => Residue { treatment: entry.id, milking: milking.id })
 }
 
-fn replay(entries: [Entry]) -> Contents {
-  var held = empty_tanks()
-  for hour in 0..hour_count {
-    now = entries.filter(entry => entry.at == hour)
+pub fn replay(entries: [Entry], tank_count: Int) -> Contents {
+  var held = empty_tanks(tank_count)
+  for moment in Set.of(entries.map(entry => entry.at)).keys().sorted() {
+    now = entries.filter(entry => entry.at == moment)
 
     // Nobody knows the order within a moment, so milk goes as far as any order could take it.
-    var arrived = empty_tanks()
+    var arrived = empty_tanks(tank_count)
     for _ in now {
       for entry in now {
         match entry.event {
           :milking(cow, tank) => arrived[tank].extend(residues_in_milk(entries, entry, cow))
           :transfer(from, to) => arrived[to].add_all(held[from].union(arrived[from]))
-          :treatment(_, _) | :cleanout(_) => {}
+          :treatment(_, _, _) | :cleanout(_) => {}
         }
       }
     }
@@ -63,67 +74,36 @@ fn replay(entries: [Entry]) -> Contents {
   held
 }
 
-fn any_event(edit rng: random.Rng) -> Event {
-  (cow, tank) = (1 + rng.below(cow_count), 1 + rng.below(tank_count))
-  match rng.below(10) {
-    0 => :treatment(cow, rng.below(hour_count))
-    1..=3 => :milking(cow, tank)
-    4..=7 => :transfer(tank, 1 + (tank + rng.below(tank_count - 1)) % tank_count)
-    else => :cleanout(tank)
-  }
+pub data Cause is Json {
+  cow_id: Int,
+  cow_tag: Text,
+  treatment_id: Int,
+  medicine: Text,
+  given_at: Moment,
+  withheld_until: Moment,
+  milking_ids: List<Int>,
 }
 
-fn Farm.record(self, event: Event, at: Int) -> Reply {
-  match event {
-    :treatment(cow, hours) => @treat(cow, at, hours)
-    :milking(cow, tank) => @milk(cow, tank, at)
-    :transfer(from, to) => @pump(from, to, at)
-    :cleanout(tank) => @clean(tank, at)
-  }
-}
+pub data TankStatus is Json { tank_id: Int, blocked: Bool, causes: List<Cause> }
 
-fn Farm.void(self, entry: Entry) -> Reply {
-  match entry.event {
-    :treatment(_, _) => strike_out(@vet, "/treatments/{entry.id}")
-    :milking(_, _) => strike_out(@milker, "/milkings/{entry.id}")
-    :transfer(_, _) => strike_out(@milker, "/transfers/{entry.id}")
-    :cleanout(_) => strike_out(@milker, "/cleanouts/{entry.id}")
-  }
-}
+pub fn tank_status(entries: [Entry], tank: Int, held: Set<Residue>) -> TankStatus {
+  var causes = List<Cause>()
+  for entry in entries {
+    :treatment(cow, medicine, hours) = entry.event else continue
+    milkings = held.filter(residue => residue.treatment == entry.id).map(residue => residue.milking)
+    if milkings.is_empty() { continue }
 
-data ShownCause is Json { treatment_id: Int, milking_ids: List<Int> }
-data ShownStatus is Json { blocked: Bool, causes: List<ShownCause> }
-
-fn Farm.expect_tanks_to_hold(self, expected: Contents) {
-  for tank in 1..=tank_count {
-    status = json.decode<ShownStatus>(@milker.get("/tanks/{tank}/status").body)
-    shown = status.causes.flat_map(cause => {
-      cause.milking_ids.map(milking => Residue { treatment: cause.treatment_id, milking })
+    causes.push(Cause {
+      cow_id: cow,
+      cow_tag: tag_of(cow),
+      treatment_id: entry.id,
+      medicine,
+      given_at: entry.at,
+      withheld_until: entry.at + 1h * hours,
+      milking_ids: milkings.sorted(),
     })
-
-    expect status.blocked == not expected[tank].is_empty()
-    expect Set.of(shown) == expected[tank] and shown.size == expected[tank].size
   }
-}
 
-// Each entry has a random time, so most of them are entered late.
-test "the server agrees with a plain replay of the entries" (seed: u32) {
-  set_time_limit(5m)
-  with_server(() => {
-    farm = open_farm()
-    for cow in 1..=cow_count { expect new_cow("Cow {cow}") == cow }
-    for tank in 1..=tank_count { expect new_tank("Tank {tank}") == tank }
-
-    var rng = random.new(seed), entries = List<Entry>()
-    for step in 1..=48 {
-      if step % 7 == 0 {
-        expect farm.void(entries.remove(rng.below(entries.size))).status() == 204
-      } else {
-        (event, at) = (any_event(edit rng), rng.below(hour_count))
-        entries.push(Entry { id: id_of(farm.record(event, at)), at, event })
-      }
-
-      if step % 8 == 0 { farm.expect_tanks_to_hold(replay(entries)) }
-    }
-  })
+  causes.sort_by(cause => (cause.cow_id, cause.treatment_id))
+  TankStatus { tank_id: tank, blocked: not held.is_empty(), causes }
 }
