@@ -1,23 +1,33 @@
 // Enters the same history in the server and in model.tests' plain register, which have to agree.
-import json
+import json { Json }
 import keys
 import random
-import server/scenarios { Reply, TestClient, wait }
-import ./dairy {
-  Farm, fake_keys, hour, id_of, new_cow, new_tank, open_farm, strike_out, with_server,
-}
-import ./model { CowStatus, Entry, Event, TankStatus }
+import server/scenarios { TestClient }
+import ./dairy { admin, fake_keys, hire, hour, id_of, new_cow, new_tank, with_server }
+import ./model { CowStatus, Entry, Event, Record, TankStatus }
 
 with scenarios, Keys, KeyChecks = fake_keys()
 
 // ## A history
 
-data History { farm: Farm, cow_count: Int, tank_count: Int, entries: List<Entry> = [] }
+data Keeper { id: Int, client: TestClient }
+
+data History {
+  cow_count: Int,
+  tank_count: Int,
+  vets: List<Keeper>,
+  milkers: List<Keeper>,
+  shift: Int = 0,  // which of the two vets and the two milkers are at work
+  standing: List<Entry> = [],
+  records: Map<Text, List<Record>> = Map(),  // every entry, voided or not, by its kind's path
+}
 
 fn History.new(cow_count: Int, tank_count: Int) -> History {
   for cow in 1..=cow_count { expect new_cow(model.tag_of(cow)) == cow }
   for tank in 1..=tank_count { expect new_tank("Tank {tank}") == tank }
-  History { farm: open_farm(), cow_count, tank_count }
+  vets = [2, 3].map(id => Keeper { id, client: hire("vet {id}", :veterinarian) })
+  milkers = [4, 5].map(id => Keeper { id, client: hire("milker {id}", :milker) })
+  History { cow_count, tank_count, vets, milkers }
 }
 
 fn path_of(event: Event) -> Str {
@@ -42,31 +52,76 @@ fn body_of(event: Event, at: Moment) -> json.Writer {
   }
 }
 
-fn History.keeper_of(self, event: Event) -> TestClient {
-  if event is :treatment(_, _, _) { @farm.vet } else { @farm.milker }
+fn History.keeper_of(self, event: Event) -> Keeper {
+  if event is :treatment(_, _, _) { @vets[@shift] } else { @milkers[@shift] }
 }
 
-fn History.record(edit self, event: Event, at: Moment) {
-  created = @keeper_of(event).post(path_of(event), body_of(event, at).finish())
-  @entries.push(Entry { id: id_of(created), at, event })
+fn History.send(edit self, event: Event, at: Moment, take body: json.Writer) {
+  keeper = @keeper_of(event)
+  created = keeper.client.post(path_of(event), body.finish())
+  entry = Entry { id: id_of(created), at, event }
+  record = model.record_of(entry, keeper.id)
+  expect json.decode<Record>(created.body) == record
+  expect created.is_time_near("recorded_at", 0s)
+
+  @standing.push(entry)
+  @records.get_or_insert(path_of(event), []).push(record)
+}
+
+fn History.record(edit self, event: Event, at: Moment) { @send(event, at, body_of(event, at)) }
+
+// Changes only the plain register. Returns the entry, and the reason to give the server.
+fn History.strike(edit self, index: Int) -> (Entry, Text) {
+  entry = @standing.remove(index)
+  (keeper, reason) = (@keeper_of(entry.event), "Slip {entry.id} of {path_of(entry.event)}")
+  for edit record in @records.get_or_insert(path_of(entry.event), []) {
+    if record.id == entry.id {
+      record = Record { ..record, voided_by: keeper.id, void_reason: reason }
+    }
+  }
+
+  (entry, reason)
 }
 
 fn History.void(edit self, index: Int) {
-  entry = @entries.remove(index)
-  expect strike_out(@keeper_of(entry.event), "{path_of(entry.event)}/{entry.id}").status() == 204
+  (entry, reason) = @strike(index)
+  (path, body) = ("{path_of(entry.event)}/{entry.id}/void", json.object().put("reason", reason))
+  expect @keeper_of(entry.event).client.post(path, body.finish()).status() == 204
+}
+
+fn History.correct(edit self, index: Int, event: Event, at: Moment) {
+  (mistake, reason) = @strike(index)
+  corrects = json.object().put("id", mistake.id).put("reason", reason)
+  @send(event, at, body_of(event, at).object("corrects", corrects))
 }
 
 // Compares all that the server says about each tank and each cow.
 fn History.expect_agreement(self) {
-  contents = model.replay(@entries, @tank_count)
+  contents = model.replay(@standing, @tank_count)
   for tank in 1..=@tank_count {
-    shown = json.decode_strict<TankStatus>(@farm.milker.get("/tanks/{tank}/status").body)
-    expect shown == model.tank_status(@entries, tank, contents[tank])
+    shown = json.decode_strict<TankStatus>(admin().get("/tanks/{tank}/status").body)
+    expect shown == model.tank_status(@standing, tank, contents[tank])
   }
 
   for cow in 1..=@cow_count {
-    shown = json.decode_strict<CowStatus>(@farm.milker.get("/cows/{cow}").body)
-    expect shown == model.cow_status(@entries, cow, Clock.now())
+    shown = json.decode_strict<CowStatus>(admin().get("/cows/{cow}").body)
+    expect shown == model.cow_status(@standing, cow, Clock.now())
+  }
+}
+
+data Page is Json { items: List<Record>, next: Text? }
+
+// Reads each list to its end, in pages so short that many end among entries of the same moment.
+fn History.expect_every_entry_on_record(self) {
+  for path, records in @records {
+    var page = json.decode<Page>(admin().get("{path}?limit=4").body)
+    var listed = copy page.items
+    while page.next is some(next) {
+      page = json.decode<Page>(admin().get("{path}?limit=4&after={next}").body)
+      listed.extend(page.items)
+    }
+
+    expect listed == records.sorted_by(record => (record.time(), record.id)).reversed()
   }
 }
 
@@ -85,21 +140,34 @@ fn History.any_event(self, edit rng: random.Rng) -> Event {
   }
 }
 
+// Returns the position of a standing entry of the same kind.
+fn History.any_like(self, event: Event, edit rng: random.Rng) -> Int? {
+  positions = List.filled_by(@standing.size, i => i)
+  alike = positions.filter(i => path_of(@standing[i].event) == path_of(event))
+  rng.choice(alike)
+}
+
 // Each entry has a random time, so most of them are entered late. The times run up to the present,
 // so some periods haven't ended yet.
 test "the server agrees with a plain replay of the entries" (seed: u32) {
   set_time_limit(5m)
   with_server(() => {
     var history = History(cow_count: 2, tank_count: 4), rng = random.new(seed)
-    for step in 1..=48 {
+    for step in 1..=56 {
+      history.shift = rng.below(2)
+      (event, at) = (history.any_event(edit rng), hour(681 - rng.below(hour_count)))
       if step % 7 == 0 {
-        history.void(rng.below(history.entries.size))
+        history.void(rng.below(history.standing.size))
+      } else if step % 5 == 0 and history.any_like(event, edit rng) is some(index) {
+        history.correct(index, event, at)
       } else {
-        history.record(history.any_event(edit rng), hour(681 - rng.below(hour_count)))
+        history.record(event, at)
       }
 
       if step % 8 == 0 { history.expect_agreement() }
     }
+
+    history.expect_every_entry_on_record()
   })
 }
 
@@ -118,7 +186,7 @@ test "no number of short treatments frees a cow from a long one, whenever it was
 
     history.expect_agreement()
     for cow in 1..=3 {
-      until = history.farm.vet.get("/cows/{cow}").json_at("withheld_until")
+      until = admin().get("/cows/{cow}").json_at("withheld_until")
       expect until == json.encode(hour(1560 + 60 * (cow - 1)))
     }
   })

@@ -12,6 +12,38 @@ pub data Entry { id: Int, at: Moment, event: Event }
 
 pub fn tag_of(cow: Int) -> Text { "Cow {cow}" }
 
+// ## Records
+
+// An entry of any kind as the server shows it, but for when it was recorded and voided.
+pub data Record is Json {
+  id: Int,
+  cow_id: Int? = none,
+  medicine: Text? = none,
+  given_at: Moment? = none,
+  withheld_until: Moment? = none,
+  tank_id: Int? = none,
+  from_tank_id: Int? = none,
+  to_tank_id: Int? = none,
+  at: Moment? = none,
+  recorded_by: Int,
+  voided_by: Int? = none,
+  void_reason: Text? = none,
+}
+
+pub fn Record.time(self) -> Moment { @at else @given_at else panic("every entry has a time") }
+
+pub fn record_of(entry: Entry, recorded_by: Int) -> Record {
+  (id, at) = (entry.id, entry.at)
+  match entry.event {
+    :treatment(cow_id, medicine, hours) => {
+      Record { id, cow_id, medicine, given_at: at, withheld_until: at + 1h * hours, recorded_by }
+    }
+    :milking(cow_id, tank_id) => Record { id, cow_id, tank_id, at, recorded_by }
+    :transfer(from_tank_id, to_tank_id) => Record { id, from_tank_id, to_tank_id, at, recorded_by }
+    :cleanout(tank_id) => Record { id, tank_id, at, recorded_by }
+  }
+}
+
 // ## Cows
 
 pub data CowStatus is Json { id: Int, tag: Text, withheld: Bool, withheld_until: Moment? }
