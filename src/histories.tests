@@ -2,7 +2,7 @@
 import json { Json }
 import keys
 import random
-import server/scenarios { TestClient }
+import server/scenarios { TestClient, move_clock }
 import ./dairy { admin, fake_keys, hire, hour, id_of, new_cow, new_tank, with_server }
 import ./model { CowStatus, Entry, Event, Record, TankStatus }
 
@@ -126,16 +126,23 @@ fn History.expect_every_entry_on_record(self) {
 }
 
 // ## Random histories
+// The farm is small and has few moments, so that entries often meet, and often at the same moment.
 
-// This is small, and so is the farm, so that entries often meet, and often at the same moment.
-const hour_count = 8
+const day = 24h
+const year = day * 365
 
-fn History.any_event(self, edit rng: random.Rng) -> Event {
+// The period ends at one of the moments, or within an hour of it, or else it's a century.
+fn any_period(edit rng: random.Rng, given_at: Moment, moments: [Moment]) -> Int {
+  end = moments[rng.below(moments.size)]
+  min((end - given_at).seconds().abs() / 3600 + rng.below(2), 876_600)
+}
+
+fn History.any_event(self, edit rng: random.Rng, at: Moment, moments: [Moment]) -> Event {
   (cow, tank) = (1 + rng.below(@cow_count), 1 + rng.below(@tank_count))
-  match rng.below(10) {
-    0 => :treatment(cow, "Medicine {rng.below(1000)}", rng.below(hour_count))
-    1..=3 => :milking(cow, tank)
-    4..=7 => :transfer(tank, 1 + (tank + rng.below(@tank_count - 1)) % @tank_count)
+  match rng.below(11) {
+    0..=1 => :treatment(cow, "Medicine {rng.below(1000)}", any_period(edit rng, at, moments))
+    2..=4 => :milking(cow, tank)
+    5..=8 => :transfer(tank, 1 + (tank + rng.below(@tank_count - 1)) % @tank_count)
     else => :cleanout(tank)
   }
 }
@@ -147,27 +154,52 @@ fn History.any_like(self, event: Event, edit rng: random.Rng) -> Int? {
   rng.choice(alike)
 }
 
-// Each entry has a random time, so most of them are entered late. The times run up to the present,
-// so some periods haven't ended yet.
-test "the server agrees with a plain replay of the entries" (seed: u32) {
+// Each entry has a random one of the moments, so most of them are entered late.
+fn History.play_at_random(edit self, edit rng: random.Rng, moments: [Moment]) {
+  for step in 1..=56 {
+    @shift = rng.below(2)
+    at = moments[rng.below(moments.size)]
+    event = @any_event(edit rng, at, moments)
+    if step % 7 == 0 {
+      @void(rng.below(@standing.size))
+    } else if step % 5 == 0 and @any_like(event, edit rng) is some(index) {
+      @correct(index, event, at)
+    } else {
+      @record(event, at)
+    }
+
+    if step % 8 == 0 { @expect_agreement() }
+  }
+
+  @expect_every_entry_on_record()
+}
+
+// The times run up to the present, so some periods haven't ended yet.
+test "the server agrees with a plain replay of a busy day" (seed: u32) {
   set_time_limit(5m)
   with_server(() => {
     var history = History(cow_count: 2, tank_count: 4), rng = random.new(seed)
-    for step in 1..=56 {
-      history.shift = rng.below(2)
-      (event, at) = (history.any_event(edit rng), hour(681 - rng.below(hour_count)))
-      if step % 7 == 0 {
-        history.void(rng.below(history.standing.size))
-      } else if step % 5 == 0 and history.any_like(event, edit rng) is some(index) {
-        history.correct(index, event, at)
-      } else {
-        history.record(event, at)
-      }
+    history.play_at_random(edit rng, List.filled_by(8, i => hour(681 - i)))
+  })
+}
 
-      if step % 8 == 0 { history.expect_agreement() }
+test "the server agrees with a plain replay of entries microseconds or centuries apart" (
+  seed: u32,
+) {
+  set_time_limit(5m)
+  with_server(() => {
+    var rng = random.new(seed), moments: List<Moment> = [hour(681)]
+    gaps = [1us, 1ms, 1s, 1h, 1h - 1us, day, day * 40, year * 2, year * 15, year * 110]
+    for i in 0..9 { moments.push(moments[i] - gaps[rng.below(gaps.size)]) }
+
+    var history = History(cow_count: 2 + rng.below(3), tank_count: 3 + rng.below(4))
+    history.play_at_random(edit rng, moments)
+
+    // Time frees cows, and never a tank.
+    for pause in [1h, day * 40, year * 15, year * 110] {
+      move_clock(pause)
+      history.expect_agreement()
     }
-
-    history.expect_every_entry_on_record()
   })
 }
 
