@@ -3,7 +3,7 @@ import json { Json }
 import keys
 import random
 import server/scenarios { TestClient, move_clock }
-import ./dairy { admin, fake_keys, hire, hour, id_of, new_cow, new_tank, with_server }
+import ./dairy { admin, causes_of, fake_keys, hire, hour, id_of, new_cow, new_tank, with_server }
 import ./model { CowStatus, Entry, Event, Record, TankStatus }
 
 with scenarios, Keys, KeyChecks = fake_keys()
@@ -221,5 +221,69 @@ test "no number of short treatments frees a cow from a long one, whenever it was
       until = admin().get("/cows/{cow}").json_at("withheld_until")
       expect until == json.encode(hour(1560 + 60 * (cow - 1)))
     }
+  })
+}
+
+fn ids_up_to(last: Int) -> List<Int> { List.filled_by(last, i => i + 1) }
+
+test "a tank names every cow of a treated herd, and every milking of one cow" {
+  with_server(() => {
+    var history = History(cow_count: 150, tank_count: 3)
+    for cow in 1..=150 {
+      history.record(:treatment(cow, "Penicillin", 200), hour(0))
+      history.record(:milking(cow, 1), hour(1))
+      history.record(:milking(1, 2), hour(cow))
+    }
+
+    for from in [1, 2] { history.record(:transfer(from, 3), hour(200)) }
+    history.expect_agreement()
+    expect causes_of(3) == ids_up_to(150)
+    expect admin().get("/tanks/2/status").int_at("causes.0.milking_ids.size") == 150
+  })
+}
+
+test "a tank names every one of a cow's overlapping treatments" {
+  with_server(() => {
+    var history = History(cow_count: 1, tank_count: 1)
+    for i in 0..120 { history.record(:treatment(1, "Medicine {i}", 200), hour(i)) }
+    history.record(:milking(1, 1), hour(150))
+    history.expect_agreement()
+    expect causes_of(1) == ids_up_to(120)
+  })
+}
+
+test "milk is followed down a long chain, however old its links are" {
+  with_server(() => {
+    var history = History(cow_count: 1, tank_count: 120)
+    began = hour(0) - year * 2000
+    history.record(:treatment(1, "Garlic", 1), began)
+    history.record(:milking(1, 1), began)
+    for from in 1..120 {
+      at = began + year * 16 * from
+      history.record(:transfer(from, from + 1), at)
+
+      // Half of the sources are cleaned afterward, and half never are.
+      if from % 2 == 0 { history.record(:cleanout(from), at + 1h) }
+    }
+
+    history.expect_agreement()
+    expect causes_of(120) == [1]
+
+    // One cleanout near the top, however long ago, cuts off all the tanks below it.
+    history.record(:cleanout(3), began + year * 40)
+    history.expect_agreement()
+    expect causes_of(1) == [1] and causes_of(120).is_empty()
+  })
+}
+
+test "one withheld source is found among many clean ones, at the same moment or before them" {
+  with_server(() => {
+    var history = History(cow_count: 1, tank_count: 41)
+    history.record(:treatment(1, "Penicillin", 24), hour(0))
+    history.record(:milking(1, 20), hour(1))
+    for from in 1..=40 { history.record(:transfer(from, 41), hour(2)) }
+    for i in 0..120 { history.record(:transfer(1 + i % 19, 41), hour(3 + i)) }
+    history.expect_agreement()
+    expect causes_of(41) == [1]
   })
 }

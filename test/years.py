@@ -12,7 +12,8 @@ ADMIN = "a token for the admin in this test"
 
 # Odd cows are milked twice a day into tank 1, and even cows into tank 3, which is cleaned each
 # night. Tanks 1 and 2 are never cleaned, and milk goes between them every hour. Each cow is treated
-# every 100 days, which withholds eight of her milkings.
+# every 100 days, which withholds eight of her milkings. Cow 2 was also withheld for a century before
+# all of that, and has since had a period of 0 hours on each day.
 HISTORY = f"""
 create temporary table day as
   select n, timestamptz '2010-01-01Z' + n * interval '24h' as at from generate_series(0, {DAYS - 1}) n;
@@ -20,6 +21,10 @@ insert into cow (tag, tag_key) select n, n from generate_series(1, {COWS}) n;
 insert into tank (name, name_key) select n, n from generate_series(1, 4) n;
 insert into treatment (cow_id, medicine, given_at, withheld_until, recorded_by, recorded_at)
   select cow.id, 'Penicillin', at, at + interval '96h', 1, now() from day, cow where n % 100 = 0;
+insert into treatment (cow_id, medicine, given_at, withheld_until, recorded_by, recorded_at)
+  values (2, 'Lead', '2009-01-01Z', '2109-01-01Z', 1, now());
+insert into treatment (cow_id, medicine, given_at, withheld_until, recorded_by, recorded_at)
+  select 2, 'Vitamins', at, at, 1, now() from day;
 insert into milking (cow_id, tank_id, at, recorded_by, recorded_at)
   select cow.id, 3 - cow.id % 2 * 2, at + hour * interval '1h' + cow.id * interval '1s', 1, now()
   from day, unnest(array[5, 17]) hour, cow order by 3;
@@ -64,6 +69,7 @@ def check_answers():
         assert all(cause["cow_id"] % 2 == 1 and len(cause["milking_ids"]) == 8 for cause in causes)
     assert call("/tanks/3/status")["blocked"] is False
     assert call("/cows/1")["withheld"] is False
+    assert call("/cows/2")["withheld_until"] == "2109-01-01T00:00:00.000Z"
     for path in ("/treatments", "/milkings", "/milkings?cow_id=1", "/transfers", "/cleanouts"):
         assert len(call(path)["items"]) == 100
 
