@@ -4,7 +4,7 @@ import keys
 import random
 import server/scenarios { TestClient, move_clock }
 import ./dairy { admin, causes_of, fake_keys, hire, hour, id_of, new_cow, new_tank, with_server }
-import ./model { CowStatus, Entry, Event, Record, TankStatus }
+import ./model { CowStatus, Entry, Event, Record, Residue, TankStatus }
 
 with scenarios, Keys, KeyChecks = fake_keys()
 
@@ -285,5 +285,71 @@ test "one withheld source is found among many clean ones, at the same moment or 
     for i in 0..120 { history.record(:transfer(1 + i % 19, 41), hour(3 + i)) }
     history.expect_agreement()
     expect causes_of(41) == [1]
+  })
+}
+
+// ## The harm
+// These don't use the plain register, which shares the server's rule for entries at one moment.
+
+fn residues_shown(tank: Int) -> Set<Residue> {
+  status = json.decode<TankStatus>(admin().get("/tanks/{tank}/status").body)
+  Set.of(status.causes.flat_map(cause => {
+    cause.milking_ids.map(milking => Residue { treatment: cause.treatment_id, milking })
+  }))
+}
+
+// Things really happen one after another, but the staff only write down the hour.
+test "withheld milk is never missed, in whatever order an hour's events really happened" (
+  seed: u32,
+) {
+  set_time_limit(5m)
+  with_server(() => {
+    var history = History(cow_count: 1, tank_count: 4), rng = random.new(seed)
+    history.record(:treatment(1, "Penicillin", 24), hour(0))
+
+    var really_in = List.filled(5, Set<Residue>())
+    for step in 0..36 {
+      at = hour(1 + step / 6)
+      event = history.any_event(edit rng, at, [at])
+      history.record(event, at)
+      id = history.standing[history.standing.size - 1].id
+      match event {
+        :treatment(_, _, _) => {}
+        :milking(_, tank) => really_in[tank].add(Residue { treatment: 1, milking: id })
+        :transfer(from, to) => really_in[to] = really_in[to].union(really_in[from])
+        :cleanout(tank) => really_in[tank] = Set()
+      }
+
+      if step % 3 == 2 {
+        for tank in 1..=4 { expect residues_shown(tank).has_all(really_in[tank]) }
+      }
+    }
+  })
+}
+
+fn wait_shown(cow: Int) -> Moment {
+  json.decode<CowStatus>(admin().get("/cows/{cow}").body).withheld_until else Moment.epoch()
+}
+
+test "no new entry shortens a cow's wait, and none but its own cleanout clears a tank" (seed: u32) {
+  set_time_limit(5m)
+  with_server(() => {
+    var history = History(cow_count: 1, tank_count: 3), rng = random.new(seed)
+    var wait = wait_shown(1), residues = List.filled(4, Set<Residue>())
+    moments = List.filled_by(8, i => hour(681 - i))
+    for _ in 0..24 {
+      // A late cleanout can rightly show that milk never went downstream, so these are prompt.
+      when = moments[rng.below(moments.size)]
+      event = history.any_event(edit rng, when, moments)
+      history.record(event, if event is :cleanout(_) { hour(681) } else { when })
+
+      expect wait_shown(1) >= wait
+      wait = wait_shown(1)
+      for tank in 1..=3 {
+        shown = residues_shown(tank)
+        expect event == :cleanout(tank) or shown.has_all(residues[tank])
+        residues[tank] = shown
+      }
+    }
   })
 }
