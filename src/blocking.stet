@@ -28,6 +28,12 @@ data Status is Json { tank_id: Int, blocked: Bool, causes: List<Cause> }
 fn show_status(_: SignedIn<Text>, edit tx: Tx, id: Int) -> Status {
   claim if succeeds { result.blocked == (result.causes.size > 0) }
 
+  // The reply has all that the query found for this tank, and nothing else.
+  claim if succeeds {
+    result.tank_id == id
+      and any find_causes(_, tank_id) returned found { tank_id == id and result.causes == found }
+  }
+
   tanks.must_exist(edit tx, id)
   causes = find_causes(edit tx, id)
   Status { tank_id: id, blocked: not causes.is_empty(), causes }
@@ -46,6 +52,10 @@ fn show_status(_: SignedIn<Text>, edit tx: Tx, id: Int) -> Status {
 // `offset 0` makes Postgres join in the order that's written. Left to itself, it starts from every
 // treatment that was ever given, even for a tank that was cleaned an hour ago.
 fn find_causes(edit tx: Tx, tank_id: Int) -> List<Cause> {
+  claim if succeeds {
+    any Tx.all<Cause>(_, _) returned rows { result == rows }
+  }
+
   // Postgres would spend half a second compiling this query, which usually runs in a few ms.
   _ = tx.one<Text>("select set_config('jit', 'off', true)")
 

@@ -51,6 +51,20 @@ fn list_cows(_: SignedIn<Text>, filter: Filter, paging: Paging) -> Page<Cow> {
 data CowStatus is Json { id: Id<Cows>, tag: Text, withheld: Bool, withheld_until: Moment? }
 
 fn show_cow(_: SignedIn<Text>, edit tx: Tx, id: Int) -> CowStatus {
+  // She's called free exactly when every period that was found is over. Otherwise the reply gives
+  // the end of the last one.
+  claim if succeeds {
+    any Tx.all<Moment>(_, _) returned found {
+      any Clock.now() returned now {
+        result.withheld == any end in found { end > now }
+          and result.withheld == (result.withheld_until is not none)
+          and if result.withheld_until is some(until) {
+            found.has(until) and every end in found { end <= until }
+          }
+      }
+    }
+  }
+
   cow = find(edit tx, id)
   ends =
     tx.all<Moment>("select withheld_until from {access.standing_treatments()} where cow_id = {id}")

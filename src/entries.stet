@@ -28,6 +28,12 @@ const year_0 = Moment.from_seconds(-62_167_219_200)
 pub fn recording_time(happened_at: Moment) -> Moment {
   claim if succeeds { happened_at <= result }
 
+  // The result is the clock's time, and an entry is never refused for being late.
+  claim if succeeds { Clock.now returned result }
+  claim if fails {
+    happened_at < year_0 or any Clock.now() returned now { now < happened_at }
+  }
+
   error.check(happened_at >= year_0, "That time is before the year 0.")
   now = Clock.now()
   if happened_at > now {

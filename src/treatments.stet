@@ -39,6 +39,17 @@ data NewTreatment is Json {
 }
 
 fn record_treatment(vet: Veterinarian, edit tx: Tx, new: NewTreatment) -> Created<Treatment> {
+  // The row that's stored is the cow's, and withholds her for exactly the hours that were given.
+  claim if succeeds {
+    any Tx.execute_one<Treatment>(_, _) returned inserted {
+      inserted is some(stored)
+        and stored.cow_id == new.cow_id
+        and stored.given_at == new.given_at
+        and stored.withheld_until.micros()
+          == new.given_at.micros() + new.withhold_hours * 3_600_000_000
+    }
+  }
+
   now = entries.recording_time(new.given_at)
   cows.must_exist(edit tx, new.cow_id)
 
@@ -48,12 +59,19 @@ fn record_treatment(vet: Veterinarian, edit tx: Tx, new: NewTreatment) -> Create
   }
 
   until = withholding.period_end(new.given_at, new.withhold_hours)
-  Created(row.required(tx.execute_one<Treatment>("""
+  added = row.required(tx.execute_one<Treatment>("""
     insert into {rows}
       (cow_id, medicine, given_at, withheld_until, recorded_by, recorded_at)
     values ({new.cow_id}, {new.medicine}, {new.given_at}, {until}, {vet.id}, {now})
     returning *
-    """)))
+    """))
+
+  // No proof sees what a statement does. Failing here rolls it back.
+  if (added.cow_id, added.given_at, added.withheld_until) != (new.cow_id, new.given_at, until) {
+    fail error.other("a treatment wasn't stored with the period that was given")
+  }
+
+  Created(added)
 }
 
 fn void_treatment(vet: Veterinarian, edit tx: Tx, id: Int, voiding: Voiding) {
