@@ -41,6 +41,7 @@ pub Veterinarian is verbs.Caller<Text> {
 
   fn admit(take by: SignedIn<Text>, _given: (), edit _tx: verbs.NoDatabase) -> Veterinarian {
     claim succeeds == (by.role == Int(Role.veterinarian))
+    claim if succeeds { by.id.to_int() == result.id }
 
     if by.role != Int(Role.veterinarian) { fail error.forbidden("That's for veterinarians.") }
     Veterinarian { id: account_id(by) }
@@ -54,6 +55,7 @@ pub Milker is verbs.Caller<Text> {
 
   fn admit(take by: SignedIn<Text>, _given: (), edit _tx: verbs.NoDatabase) -> Milker {
     claim succeeds == (by.role == Int(Role.milker))
+    claim if succeeds { by.id.to_int() == result.id }
 
     if by.role != Int(Role.milker) { fail error.forbidden("That's for milkers.") }
     Milker { id: account_id(by) }

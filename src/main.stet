@@ -14,10 +14,44 @@ import ./blocking
 import ./cleanouts
 import ./cows
 import ./database
+import ./entries
 import ./milkings
 import ./tanks
 import ./transfers
 import ./treatments
+
+// Every route but the health check asks for a token.
+claim before http.Router.adds(_, route, _) {
+  route.entry is :credential | :staff or route.text == "GET /healthz"
+}
+
+// A request only gets a kind of entry's rows to write once it has passed the check for its role.
+claim before access.treatments_for(_) inside http.run_route { access.Veterinarian.admit returned _ }
+claim before access.milkings_for(_) inside http.run_route { access.Milker.admit returned _ }
+claim before access.transfers_for(_) inside http.run_route { access.Milker.admit returned _ }
+claim before access.cleanouts_for(_) inside http.run_route { access.Milker.admit returned _ }
+
+// An entry is voided in the name of whoever asked.
+claim before entries.void(_, _, _, account_id, _) inside http.run_route {
+  any access.Veterinarian.admit(_, _, _) returned vet { vet.id == account_id }
+    or any access.Milker.admit(_, _, _) returned milker { milker.id == account_id }
+}
+
+// Only these write to the database. So no other route can store a treatment with another period.
+claim never uses Db.write except [
+  treatments.record_treatment,
+  milkings.record_milking,
+  transfers.record_transfer,
+  cleanouts.record_cleanout,
+  entries.void,
+  cows.add_cow,
+  cows.correct_tag,
+  tanks.add_tank,
+  tanks.correct_name,
+  accounts.add_account,
+  accounts.replace_token,
+  accounts.revoke_token,
+]
 
 fn add_routes(edit router: http.Router<Text>) {
   accounts.add_routes(edit router)
