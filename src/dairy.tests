@@ -99,3 +99,19 @@ pub fn causes_of(tank: Int) -> List<Int> {
 pub fn strike_out(client: TestClient, entry: Str) -> Reply {
   client.post("{entry}/void", `{"reason":"a slip"}`)
 }
+
+pub const kinds: List<Text> = ["treatments", "milkings", "transfers", "cleanouts"]
+
+// Each entry has the id 1. Cow 1 is still withheld, tank 1 has been cleaned, and tank 2 is blocked.
+pub fn farm_with_one_of_each() -> Farm {
+  (farm, cow, north, south) = (open_farm(), new_cow("A12"), new_tank("North"), new_tank("South"))
+  _ = farm.treat(cow, at: 0, hours: 1000)
+  _ = farm.milk(cow, north, at: 1)
+  _ = farm.pump(north, south, at: 2)
+  _ = farm.clean(north, at: 3)
+  farm
+}
+
+pub fn Farm.keeper_of(self, kind: Str) -> TestClient {
+  if kind == "treatments" { @vet } else { @milker }
+}

@@ -4,26 +4,11 @@ import server/scenarios { Reply, TestClient }
 import server/test_db
 import ./access { Role }
 import ./dairy {
-  Farm, causes_of, fake_keys, hire, new_cow, new_tank, open_farm, strike_out, with_server,
+  Farm, causes_of, fake_keys, farm_with_one_of_each, hire, kinds, new_cow, new_tank, strike_out,
+  with_server,
 }
 
 with scenarios, Keys, KeyChecks = fake_keys()
-
-const kinds: List<Text> = ["treatments", "milkings", "transfers", "cleanouts"]
-
-// Each entry has the id 1. Cow 1 is still withheld, tank 1 has been cleaned, and tank 2 is blocked.
-fn farm_with_one_of_each() -> Farm {
-  (farm, cow, north, south) = (open_farm(), new_cow("A12"), new_tank("North"), new_tank("South"))
-  _ = farm.treat(cow, at: 0, hours: 1000)
-  _ = farm.milk(cow, north, at: 1)
-  _ = farm.pump(north, south, at: 2)
-  _ = farm.clean(north, at: 3)
-  farm
-}
-
-fn Farm.keeper_of(self, kind: Str) -> TestClient {
-  if kind == "treatments" { @vet } else { @milker }
-}
 
 test "a voided entry no longer counts" {
   with_server(() => {
@@ -165,30 +150,5 @@ test "whatever fails, a tank never looks clear during a correction, and a retry 
     corrected = correct(vet, "treatments", dairy.treatment(1, at: 0, hours: 5))
     expect causes_of(2) == [corrected.int_at("id")]
     expect test_db.rows("select count(*) from treatment") == [["2"]]
-  })
-}
-
-fn is_refused(statement: Sql) -> Bool {
-  with db.Pool = db.new_pool(), db.Db = test_db.of_scene() {
-    db.transaction(tx => tx.execute(db.unchecked(statement))) catch e {
-      expect "{e}".contains("_is_kept") or "{e}".contains("_is_only_voided")
-      return true
-    }
-  }
-
-  false
-}
-
-test "the database refuses to lose an entry, rewrite one or bring one back" {
-  with_server(() => {
-    farm = farm_with_one_of_each()
-    tables: List<Sql> = ["treatment", "milking", "transfer", "cleanout"]
-    for i, name in tables {
-      expect is_refused("delete from {name}")
-      expect is_refused("update {name} set recorded_by = 1")
-
-      _ = strike_out(farm.keeper_of(kinds[i]), "/{kinds[i]}/1")
-      expect is_refused("update {name} set voided_by = null, voided_at = null, void_reason = null")
-    }
   })
 }

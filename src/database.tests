@@ -1,0 +1,125 @@
+// Sends the database what no route should, and expects it to refuse.
+import keys
+import sql
+import server/db
+import server/scenarios
+import server/test_db
+import ./dairy { fake_keys, farm_with_one_of_each, hour, kinds, strike_out, with_server }
+
+with scenarios, Keys, KeyChecks = fake_keys()
+
+// Postgres's codes for a broken `check`, and for a `truncate` that a rule's trigger has stopped.
+const failed_check: Str = "23514"
+const stopped_truncate: Str = "55000"
+
+// Returns the error, which names the rule or has the code, or "" if the statement was accepted.
+fn refusal(statement: Sql) -> Text {
+  with db.Pool = db.new_pool(), db.Db = test_db.of_scene() {
+    db.transaction(tx => tx.execute(db.unchecked(statement))) catch e { return "{e} {e.code}" }
+  }
+
+  ""
+}
+
+// These are in the order of `kinds`.
+const entry_tables: List<Sql> = ["treatment", "milking", "transfer", "cleanout"]
+const voiding: Sql = "voided_by = 1, voided_at = now(), void_reason = 'a slip'"
+
+test "the database refuses to lose an entry, rewrite one or bring one back" {
+  with_server(() => {
+    farm = farm_with_one_of_each()
+    for i, name in entry_tables {
+      expect refusal("delete from {name}").contains("_is_kept")
+      expect refusal("truncate {name}").contains(stopped_truncate)
+      expect refusal("update {name} set recorded_by = 1").contains("_is_only_voided")
+
+      _ = strike_out(farm.keeper_of(kinds[i]), "/{kinds[i]}/1")
+      expect refusal("delete from {name}").contains("_is_kept")
+      changes: List<Sql> = [
+        "voided_by = null, voided_at = null, void_reason = null",
+        "voided_by = 1",
+        "voided_at = voided_at + interval '1s'",
+        "void_reason = 'another'",
+      ]
+
+      for change in changes {
+        expect refusal("update {name} set {change}").contains("_is_only_voided")
+      }
+    }
+  })
+}
+
+// Has a change to each column that's otherwise valid, in the order of `entry_tables`.
+const rewrites: List<List<Sql>> = [
+  [
+    "cow_id = 2",
+    "medicine = 'Water'",
+    "given_at = given_at - interval '1s'",
+    "withheld_until = given_at",
+  ],
+  ["cow_id = 2", "tank_id = 3", "at = at - interval '1s'"],
+  ["from_tank_id = 3", "to_tank_id = 3", "at = at - interval '1s'"],
+  ["tank_id = 3", "at = at - interval '1s'"],
+]
+
+test "no column of an entry can be changed, even while it's being voided" {
+  with_server(() => {
+    _ = (farm_with_one_of_each(), dairy.new_cow("B7"), dairy.new_tank("East"))
+    common: List<Sql> = ["id = 9", "recorded_by = 1", "recorded_at = recorded_at + interval '1s'"]
+    for i, name in entry_tables {
+      changes = rewrites[i] + common
+      for change in changes {
+        expect refusal("update {name} set {change}").contains("_is_only_voided")
+        expect refusal("update {name} set {change}, {voiding}").contains("_is_only_voided")
+      }
+
+      // The rules list their columns, so a new column has to be added to its rule, and here.
+      expect test_db.rows("select * from {name}")[0].size == changes.size + 3
+    }
+  })
+}
+
+test "an entry can't be voided without who, when and why" {
+  with_server(() => {
+    _ = farm_with_one_of_each()
+    partial: List<Sql> = [
+      "voided_at = now(), void_reason = 'a slip'",
+      "voided_by = 1, void_reason = 'a slip'",
+      "voided_by = 1, voided_at = now()",
+    ]
+
+    for name in entry_tables {
+      for change in partial {
+        expect refusal("update {name} set {change}").contains(failed_check)
+      }
+
+      expect refusal("update {name} set {voiding}") == ""
+    }
+  })
+}
+
+test "an entry can't be dated after it was recorded" {
+  with_server(() => {
+    _ = farm_with_one_of_each()
+    for (recorded_at, is_valid) in [(hour(5), true), (hour(5) - 1us, false)] {
+      (columns, values): (Sql, Sql) = ("recorded_by, recorded_at", "1, {recorded_at}")
+      inserts: List<Sql> = [
+        """
+          insert into treatment (cow_id, medicine, given_at, withheld_until, {columns})
+          values (1, 'Garlic', {hour(5)}, {hour(6)}, {values})
+          """,
+        "insert into milking (cow_id, tank_id, at, {columns}) values (1, 1, {hour(5)}, {values})",
+        """
+          insert into transfer (from_tank_id, to_tank_id, at, {columns})
+          values (1, 2, {hour(5)}, {values})
+          """,
+        "insert into cleanout (tank_id, at, {columns}) values (1, {hour(5)}, {values})",
+      ]
+
+      for insert in inserts {
+        refused = refusal(insert)
+        expect if is_valid { refused == "" } else { refused.contains(failed_check) }
+      }
+    }
+  })
+}
