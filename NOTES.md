@@ -36,5 +36,5 @@
 - Voiding or correcting a treatment is the only way to shorten a cow's wait.
 - Cows' tags, and tanks' names, are unique regardless of case and of spaces at either end.
 - Names, tags and medicines have up to 200 characters, and reasons up to 2,000.
-- Accounts, cows and tanks are never deleted, and an account's role never changes.
+- Accounts, cows and tanks are never deleted, and an account's name and role never change.
 - Revoking account 1's token doesn't end ADMIN_TOKEN. Change that setting instead.

@@ -158,5 +158,15 @@ pub Migrations is db.Schema {
         create index transfer_by_source on transfer (from_tank_id, at)
         """,
     ),
+    // An entry only has an account's id, so a new name or role would rewrite who made it. Older
+    // builds keep these rules too.
+    db_rules.on_update(
+      "account_only_changes_token",
+      "account",
+      "(new.id, new.name, new.role) = (old.id, old.name, old.role)",
+    ).ignorable(),
+    db_rules.on_delete("account_is_kept", "account", "false").ignorable(),
+    db_rules.on_delete("cow_is_kept", "cow", "false").ignorable(),
+    db_rules.on_delete("tank_is_kept", "tank", "false").ignorable(),
   ]
 }

@@ -123,3 +123,19 @@ test "an entry can't be dated after it was recorded" {
     }
   })
 }
+
+// No entry refers to these rows, so it isn't a foreign key that protects them.
+test "no account, cow or tank is deleted, and only an account's token changes" {
+  with_server(() => {
+    _ = (dairy.hire("milo", :milker), dairy.new_cow("A12"), dairy.new_tank("North"))
+    names: List<Sql> = ["account", "cow", "tank"]
+    for name in names { expect refusal("delete from {name}").contains("_is_kept") }
+
+    changes: List<Sql> = ["id = 9", "name = 'mia'", "role = 'veterinarian'"]
+    for change in changes {
+      expect refusal("update account set {change} where id = 2").contains("only_changes_token")
+    }
+
+    expect refusal("update account set token_hash = null where id = 2") == ""
+  })
+}
