@@ -1,5 +1,7 @@
+import codec
 import keys
-import server/scenarios { anonymous }
+import server/scenarios { anonymous, server_log }
+import server/test_db
 import ./dairy { admin, fake_keys, hire, with_server, with_token }
 
 with scenarios, Keys, keys.KeyChecks = fake_keys()
@@ -47,6 +49,27 @@ test "only a manager sees accounts or changes tokens" {
       expect client.get("/accounts").status() == 403
       expect client.post("/accounts/1/token", "").status() == 403
       expect client.delete("/accounts/1/token").status() == 403
+    }
+  })
+}
+
+test "a token is never stored or logged, even for a request that may be repeated" {
+  with_server(() => {
+    manager = admin().with_header("idempotency-key", "k")
+    first = manager.post("/accounts", new_milker).text_at("token")
+    expect not manager.post("/accounts", new_milker).contains(first)
+    second = manager.post("/accounts/2/token", "").text_at("token")
+    expect with_token("bo", second).get("/cows").status() == 200
+
+    // This is every row of every table, with bytes in hex.
+    dump = test_db.rows("""
+      select schema_to_xml('public', true, false, '')::text from set_config('xmlbinary', 'hex', true)
+      """)
+    stored = dump[0][0] else ""
+    expect stored.contains("<name>Bo</name>")
+    for token in [first, second] {
+      expect not stored.contains(token) and not stored.lower_ascii().contains(codec.hex(token))
+      expect not server_log(0).any(line => line.contains(token))
     }
   })
 }

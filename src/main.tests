@@ -6,6 +6,7 @@ import server/access_test { Customer }
 import server/request_search
 import server/scenarios { anonymous, kill, start }
 import server/test_db
+import server/two_worlds
 import ./access { Role }
 import ./dairy {
   admin, causes_of, fake_keys, hire, id_of, new_cow, new_tank, open_farm, strike_out, with_server,
@@ -81,4 +82,34 @@ test "no route lets in a stranger, or lets one role do another's work" {
 test "no request gets a 500" (seed: request_search.Seed) {
   set_time_limit(10m)
   request_search.run(with_server, seed, set_up_staff)
+}
+
+test "someone who isn't signed in can't tell that a tank is blocked" {
+  set_time_limit(5m)
+  two_worlds.run(with_server, worlds => {
+    (farm, cow, tank) = (open_farm(), new_cow("A12"), new_tank("North"))
+    (revoked, replaced) = (hire("rex", :manager), hire("ria", :veterinarian))
+    expect admin().delete("/accounts/4/token").status() == 204
+    expect admin().post("/accounts/5/token", "").status() == 201
+
+    _ = farm.milk(cow, tank, at: 1)
+    _ = worlds.secretly(
+      owner: farm.vet,
+      outsiders: [anonymous(), dairy.with_token("stranger", "made up"), revoked, replaced],
+      () => farm.treat(cow, at: 0, hours: 1000),
+    )
+  })
+}
+
+test "no reply to anyone else depends on an account's token" {
+  set_time_limit(5m)
+  two_worlds.run(with_server, worlds => {
+    farm = dairy.farm_with_one_of_each()
+    others = [hire("max", :manager), farm.milker, hire("cleo", :collector), anonymous()]
+    _ = worlds.secretly(
+      owner: farm.vet,
+      outsiders: others,
+      () => admin().post("/accounts/2/token", ""),
+    )
+  })
 }
