@@ -152,3 +152,45 @@ test "whatever fails, a tank never looks clear during a correction, and a retry 
     expect test_db.rows("select count(*) from treatment") == [["2"]]
   })
 }
+
+// Each of these leaves tank 2 blocked, as the entry that it replaces did.
+fn correction_of(kind: Str) -> json.Writer {
+  match kind {
+    "treatments" => dairy.treatment(1, at: 0, hours: 5)
+    "milkings" => dairy.milking(1, 1, at: 0)
+    "transfers" => dairy.transfer(1, 2, at: 1)
+    else => dairy.cleanout(1, at: 4)
+  }
+}
+
+test "of two corrections at once only one is recorded, and the tank never looks clear" {
+  set_time_limit(5m)
+  with_server(() => {
+    (farm, kind) = (farm_with_one_of_each(), each(kinds))
+    statuses = simulate(only: [], () => tasks.map_index(3, i => {
+      if i < 2 {
+        return correct(farm.keeper_of(kind), kind, correction_of(kind)).status()
+      }
+
+      for _ in 0..4 { expect causes_of(2).size == 1 and causes_of(1).is_empty() }
+      200
+    }))
+
+    expect statuses.sorted() == [200, 201, 409]
+    expect farm.listed("/{kind}").size == 2 and causes_of(2).size == 1
+  })
+}
+
+test "an entry isn't lost because someone else used its idempotency key" {
+  with_server(() => {
+    farm = farm_with_one_of_each()
+    for milker in [farm.milker, hire("mia", :milker)] {
+      client = milker.with_header("idempotency-key", "k")
+      for _ in 0..2 {
+        expect client.post("/milkings", dairy.milking(1, 1, at: 4).finish()).status() == 201
+      }
+    }
+
+    expect farm.listed("/milkings") == [3, 2, 1]
+  })
+}
