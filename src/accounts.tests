@@ -1,8 +1,11 @@
 import codec
 import keys
-import server/scenarios { anonymous, server_log }
+import tasks
+import server/scenarios { anonymous, server_log, wait }
 import server/test_db
-import ./dairy { admin, fake_keys, hire, with_server, with_token }
+import ./dairy {
+  admin, causes_of, fake_keys, farm_with_one_of_each, hire, strike_out, with_server, with_token,
+}
 
 with scenarios, Keys, keys.KeyChecks = fake_keys()
 
@@ -71,5 +74,19 @@ test "a token is never stored or logged, even for a request that may be repeated
       expect not stored.contains(token) and not stored.lower_ascii().contains(codec.hex(token))
       expect not server_log(0).any(line => line.contains(token))
     }
+  })
+}
+
+test "a veterinarian whose token has been revoked can't finish voiding a treatment" {
+  with_server(() => {
+    vet = farm_with_one_of_each().vet.with_slow_body(2s)
+    replies = tasks.map_index(2, i => {
+      if i == 0 { return strike_out(vet, "/treatments/1") }
+      wait(500ms)
+      admin().delete("/accounts/2/token")
+    })
+
+    expect causes_of(2) == [1]
+    expect replies.map(reply => reply.status()) == [401, 204]
   })
 }
