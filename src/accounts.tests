@@ -1,10 +1,13 @@
 import codec
 import keys
 import tasks
-import server/scenarios { anonymous, server_log, wait }
+import server/db
+import server/scenarios { TestClient, anonymous, server_log, wait }
 import server/test_db
+import ./access { Role }
 import ./dairy {
-  admin, causes_of, fake_keys, farm_with_one_of_each, hire, strike_out, with_server, with_token,
+  admin, causes_of, fake_keys, farm_with_one_of_each, hire, kinds, strike_out, with_server,
+  with_token,
 }
 
 with scenarios, Keys, keys.KeyChecks = fake_keys()
@@ -56,6 +59,14 @@ test "only a manager sees accounts or changes tokens" {
   })
 }
 
+// Returns every row of every table, with bytes in hex.
+fn everything_stored() -> Text {
+  dump = test_db.rows("""
+    select schema_to_xml('public', true, false, '')::text from set_config('xmlbinary', 'hex', true)
+    """)
+  dump[0][0] else panic("the schema has tables")
+}
+
 test "a token is never stored or logged, even for a request that may be repeated" {
   with_server(() => {
     manager = admin().with_header("idempotency-key", "k")
@@ -64,11 +75,7 @@ test "a token is never stored or logged, even for a request that may be repeated
     second = manager.post("/accounts/2/token", "").text_at("token")
     expect with_token("bo", second).get("/cows").status() == 200
 
-    // This is every row of every table, with bytes in hex.
-    dump = test_db.rows("""
-      select schema_to_xml('public', true, false, '')::text from set_config('xmlbinary', 'hex', true)
-      """)
-    stored = dump[0][0] else ""
+    stored = everything_stored()
     expect stored.contains("<name>Bo</name>")
     for token in [first, second] {
       expect not stored.contains(token) and not stored.lower_ascii().contains(codec.hex(token))
@@ -88,5 +95,85 @@ test "a veterinarian whose token has been revoked can't finish voiding a treatme
 
     expect causes_of(2) == [1]
     expect replies.map(reply => reply.status()) == [401, 204]
+  })
+}
+
+// ## Writes that are under way when their token ends
+
+data Write { role: Role, method: Str = "POST", path: Text, body: Text = "\{}" }
+
+// Has one for each route that writes. They're for `farm_with_one_of_each`, and then account 4.
+fn one_of_each_write() -> List<Write> {
+  voids = kinds.map(kind => Write {
+    role: if kind == "treatments" { :veterinarian } else { :milker },
+    path: "/{kind}/1/void",
+    body: `{"reason":"spite"}`,
+  })
+
+  voids + [
+    Write { role: :veterinarian, path: "/treatments", body: dairy.treatment(1, 0, 1).finish() },
+    Write { role: :milker, path: "/milkings", body: dairy.milking(1, 1, at: 4).finish() },
+    Write { role: :milker, path: "/transfers", body: dairy.transfer(2, 1, at: 4).finish() },
+    Write { role: :milker, path: "/cleanouts", body: dairy.cleanout(2, at: 4).finish() },
+    Write { role: :milker, path: "/cows", body: `{"tag":"B7"}` },
+    Write { role: :milker, path: "/tanks", body: `{"name":"East"}` },
+    Write { role: :manager, method: "PUT", path: "/cows/1", body: `{"tag":"B7"}` },
+    Write { role: :manager, method: "PUT", path: "/tanks/1", body: `{"name":"East"}` },
+    Write { role: :manager, path: "/accounts", body: new_milker },
+    Write { role: :manager, path: "/accounts/4/token" },
+    Write { role: :manager, method: "DELETE", path: "/accounts/2/token" },
+  ]
+}
+
+// Sends `write` as account 4, and after `pause`, revokes or replaces that account's token. Returns
+// the write's status.
+fn race(leaver: TestClient, write: Write, ending: Str, pause: Duration) -> Int {
+  outcomes = tasks.map_index(2, i => {
+    if i == 0 {
+      return (leaver.call(write.method, write.path, write.body).status(), "")
+    }
+
+    wait(pause)
+    expect admin().call(ending, "/accounts/4/token", "").status() < 300
+    (0, everything_stored())
+  })
+
+  expect everything_stored() == outcomes[1].1
+  outcomes[0].0
+}
+
+test "once a token has been revoked or replaced, no route saves a slow request that has it" {
+  set_time_limit(5m)
+  (write, ending) = (each(one_of_each_write()), each("DELETE", "POST"))
+  with_server(() => {
+    _ = farm_with_one_of_each()
+    expect race(hire("lee", write.role).with_slow_body(2s), write, ending, pause: 500ms) == 401
+
+    // The same request works for someone who keeps their token.
+    stayer = hire("sam", write.role).with_slow_body(2s)
+    expect stayer.call(write.method, write.path, write.body).status() < 300
+  })
+}
+
+fn keep_cows_locked(duration: Duration) {
+  with db.Pool = db.new_pool(), db.Db = test_db.of_scene() {
+    db.transaction_no_retry(tx => {
+      _ = tx.all<Int>("select id from cow for update")
+      _ = tasks.sleep(duration)
+    })
+  }
+}
+
+test "a write that's waiting in the database is saved before its token's end is answered" {
+  paths = ["/treatments", "/milkings", "/cows/1"]
+  write = each(one_of_each_write().filter(write => paths.has(write.path)))
+  with_server(() => {
+    _ = farm_with_one_of_each()
+    leaver = hire("lee", write.role)
+    _ = tasks.map_index(2, i => {
+      if i == 0 { return keep_cows_locked(2s) }
+      wait(500ms)
+      expect race(leaver, write, "DELETE", pause: 500ms) < 300
+    })
   })
 }
