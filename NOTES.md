@@ -18,6 +18,7 @@
 5. Only veterinarians record or correct treatments, and only milkers record or correct milkings,
    transfers and cleanouts. Someone who isn't signed in sees nothing.
 6. No entry is ever lost or rewritten. A mistaken one stays on record, with who voided it and why.
+7. Once a manager has been told that a token is revoked or replaced, nothing more is saved under it.
 
 ## Other rules
 - A period includes the moment that the medicine is given, and not the moment that it ends. So a
@@ -37,4 +38,5 @@
 - Cows' tags, and tanks' names, are unique regardless of case and of spaces at either end.
 - Names, tags and medicines have up to 200 characters, and reasons up to 2,000.
 - Accounts, cows and tanks are never deleted, and an account's name and role never change.
+- Ending a token waits for a write that it's making. A read that has begun may still be answered.
 - Revoking account 1's token doesn't end ADMIN_TOKEN. Change that setting instead.

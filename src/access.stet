@@ -1,12 +1,15 @@
 // Who is calling, and which rows they may reach. A statement takes each table from one of these
-// functions, and the ones that can write ask for a caller who has the right role.
+// functions, and the ones that can write ask for a caller who has the right role, and hold their
+// token.
 
 import error
 import json { Json }
 import keys
 import sql { Row }
 import server/auth
+import server/db { Tx }
 import server/http { SignedIn, Staff }
+import server/row
 import server/row_ids
 import server/tables
 import server/verbs
@@ -18,73 +21,96 @@ pub type Role = collector | milker | veterinarian | manager
 pub Role is Json
 pub Role is Row
 
-pub type Manager = Staff<Text>
+// Who signed in. There's no hash for the admin's token, which is a setting.
+pub type Identity { pub readonly account_id: Int, token_hash: [u8; 32]? }
+
+pub type Reader = SignedIn<Identity>
+pub type Manager = Staff<Identity>
 
 // Anyone but a collector, who only reads.
-pub check Worker {}
+pub check Worker { by: SignedIn<Identity> }
 
-pub Worker is verbs.Caller<Text> {
+pub Worker is verbs.Caller<Identity> {
   checks = ["not a collector"]
 
-  fn admit(take by: SignedIn<Text>, _given: (), edit _tx: verbs.NoDatabase) -> Worker {
+  fn admit(take by: SignedIn<Identity>, _given: (), edit _tx: verbs.NoDatabase) -> Worker {
     claim succeeds == (by.role != Int(Role.collector))
 
     if by.role == Int(Role.collector) { fail error.forbidden("A collector can only read.") }
-    Worker {}
+    Worker { by }
   }
 }
 
-pub check Veterinarian { pub readonly id: Int }
+pub check Veterinarian { pub readonly id: Int, by: SignedIn<Identity> }
 
-pub Veterinarian is verbs.Caller<Text> {
+pub Veterinarian is verbs.Caller<Identity> {
   checks = ["veterinarian"]
 
-  fn admit(take by: SignedIn<Text>, _given: (), edit _tx: verbs.NoDatabase) -> Veterinarian {
+  fn admit(take by: SignedIn<Identity>, _given: (), edit _tx: verbs.NoDatabase) -> Veterinarian {
     claim succeeds == (by.role == Int(Role.veterinarian))
-    claim if succeeds { by.id.to_int() == result.id }
+    claim if succeeds { by.id.account_id == result.id }
 
     if by.role != Int(Role.veterinarian) { fail error.forbidden("That's for veterinarians.") }
-    Veterinarian { id: account_id(by) }
+    Veterinarian { id: by.id.account_id, by }
   }
 }
 
-pub check Milker { pub readonly id: Int }
+pub check Milker { pub readonly id: Int, by: SignedIn<Identity> }
 
-pub Milker is verbs.Caller<Text> {
+pub Milker is verbs.Caller<Identity> {
   checks = ["milker"]
 
-  fn admit(take by: SignedIn<Text>, _given: (), edit _tx: verbs.NoDatabase) -> Milker {
+  fn admit(take by: SignedIn<Identity>, _given: (), edit _tx: verbs.NoDatabase) -> Milker {
     claim succeeds == (by.role == Int(Role.milker))
-    claim if succeeds { by.id.to_int() == result.id }
+    claim if succeeds { by.id.account_id == result.id }
 
     if by.role != Int(Role.milker) { fail error.forbidden("That's for milkers.") }
-    Milker { id: account_id(by) }
+    Milker { id: by.id.account_id, by }
   }
-}
-
-fn account_id(caller: SignedIn<Text>) -> Int {
-  caller.id.to_int() else panic("sign_in names each caller by their account's id")
 }
 
 // The first migration adds this account, which is a manager.
-const admin_id: Str = "1"
+const admin_id = 1
 
 data TokenOwner is Row { id: Int, role: Role }
 
 // The admin's token is a setting. Every other is stored, as its hash.
-pub fn sign_in(request: http.SignInRequest, admin_token: keys.Key) -> auth.SignIn<Text> {
+pub fn sign_in(request: http.SignInRequest, admin_token: keys.Key) -> auth.SignIn<Identity> {
   proof = auth.verify_key("ADMIN_TOKEN", request.bearer(), admin_token) catch e {
     return auth.key_unavailable(e)
   }
 
   if proof is not none {
-    return auth.by_proof_lookup(proof, _ => :found(copy admin_id, Int(Role.manager)))
+    admin = Identity { account_id: admin_id, token_hash: none }
+    return auth.by_proof_lookup_with_id(proof, _ => :found(admin, Int(Role.manager)), library_id)
   }
 
-  auth.by_hash(request.bearer(), hash => {
-    owner = Accounts.whole().find_by_token<TokenOwner>("token_hash", hash) else return :unknown
-    :found("{owner.id}", Int(owner.role))
-  })
+  auth.by_hash_with_id(request.bearer(), find_token_owner, library_id)
+}
+
+fn find_token_owner(take hash: [u8; 32]) -> auth.LookupResult<Identity> {
+  owner = Accounts.whole().find_by_token<TokenOwner>("token_hash", hash) else return :unknown
+  :found(Identity { account_id: owner.id, token_hash: hash }, Int(owner.role))
+}
+
+// The library goes by this for an account's own row, and for its idempotency keys.
+fn library_id(identity: Identity) -> Text { "{identity.account_id}" }
+
+data CurrentToken is Row { id: Int, token_hash: [u8; 32]? }
+
+// A token can end between sign-in and a write. So this looks at it again, and locks its account
+// until the commit. Either the write gets 401, or whoever is ending the token waits for it.
+pub fn hold_token(edit tx: Tx, by: SignedIn<Identity>) {
+  claim if succeeds and by.id.token_hash is not none {
+    any Tx.find_for_update<CurrentToken>(_, _, _) returned found {
+      found is some(current) and current.token_hash == by.id.token_hash
+    }
+  }
+
+  if by.id.token_hash is none { return }
+  own_account = Accounts.writable(by.owner())
+  current = row.required(tx.find_for_update<CurrentToken>(own_account, by.id.account_id))
+  if current.token_hash != by.id.token_hash { fail error.new(401, code: "token_ended") }
 }
 
 // ## Tables
@@ -98,7 +124,14 @@ Accounts is tables.OfMember {
   member_column = "id"
 }
 
-pub fn accounts_for(manager: Manager) -> Editable<Accounts> { Accounts.whole().for_staff(manager) }
+pub fn accounts(manager: Manager) -> sql.Rows<Accounts> {
+  Accounts.whole().for_staff(manager).read_only()
+}
+
+pub fn accounts_for(edit tx: Tx, manager: Manager) -> Editable<Accounts> {
+  hold_token(edit tx, http.caller_of_staff(manager))
+  Accounts.whole().for_staff(manager)
+}
 
 pub type Cows {}
 Cows is tables.Shared { name = "cow" }
@@ -109,8 +142,16 @@ pub Cows is row_ids.Table {
 }
 
 pub fn cows() -> sql.Rows<Cows> { Cows.rows().read_only() }
-pub fn cows_for(_: Worker) -> Editable<Cows> { Cows.rows() }
-pub fn cows_to_rename(_: Manager) -> Editable<Cows> { Cows.rows() }
+
+pub fn cows_for(edit tx: Tx, worker: Worker) -> Editable<Cows> {
+  hold_token(edit tx, worker.by)
+  Cows.rows()
+}
+
+pub fn cows_to_rename(edit tx: Tx, manager: Manager) -> Editable<Cows> {
+  hold_token(edit tx, http.caller_of_staff(manager))
+  Cows.rows()
+}
 
 pub type Tanks {}
 Tanks is tables.Shared { name = "tank" }
@@ -121,8 +162,16 @@ pub Tanks is row_ids.Table {
 }
 
 pub fn tanks() -> sql.Rows<Tanks> { Tanks.rows().read_only() }
-pub fn tanks_for(_: Worker) -> Editable<Tanks> { Tanks.rows() }
-pub fn tanks_to_rename(_: Manager) -> Editable<Tanks> { Tanks.rows() }
+
+pub fn tanks_for(edit tx: Tx, worker: Worker) -> Editable<Tanks> {
+  hold_token(edit tx, worker.by)
+  Tanks.rows()
+}
+
+pub fn tanks_to_rename(edit tx: Tx, manager: Manager) -> Editable<Tanks> {
+  hold_token(edit tx, http.caller_of_staff(manager))
+  Tanks.rows()
+}
 
 // ## Entries
 // A standing entry is one that hasn't been voided. Only those may decide anything.
@@ -137,7 +186,11 @@ pub Treatments is row_ids.Table {
 
 pub fn treatments() -> sql.Rows<Treatments> { Treatments.rows().read_only() }
 pub fn standing_treatments() -> sql.Rows<Treatments> { treatments().where("voided_at is null") }
-pub fn treatments_for(_: Veterinarian) -> Editable<Treatments> { Treatments.rows() }
+
+pub fn treatments_for(edit tx: Tx, vet: Veterinarian) -> Editable<Treatments> {
+  hold_token(edit tx, vet.by)
+  Treatments.rows()
+}
 
 pub type Milkings {}
 Milkings is tables.Shared { name = "milking" }
@@ -149,7 +202,11 @@ pub Milkings is row_ids.Table {
 
 pub fn milkings() -> sql.Rows<Milkings> { Milkings.rows().read_only() }
 pub fn standing_milkings() -> sql.Rows<Milkings> { milkings().where("voided_at is null") }
-pub fn milkings_for(_: Milker) -> Editable<Milkings> { Milkings.rows() }
+
+pub fn milkings_for(edit tx: Tx, milker: Milker) -> Editable<Milkings> {
+  hold_token(edit tx, milker.by)
+  Milkings.rows()
+}
 
 pub type Cleanouts {}
 Cleanouts is tables.Shared { name = "cleanout" }
@@ -161,7 +218,11 @@ pub Cleanouts is row_ids.Table {
 
 pub fn cleanouts() -> sql.Rows<Cleanouts> { Cleanouts.rows().read_only() }
 pub fn standing_cleanouts() -> sql.Rows<Cleanouts> { cleanouts().where("voided_at is null") }
-pub fn cleanouts_for(_: Milker) -> Editable<Cleanouts> { Cleanouts.rows() }
+
+pub fn cleanouts_for(edit tx: Tx, milker: Milker) -> Editable<Cleanouts> {
+  hold_token(edit tx, milker.by)
+  Cleanouts.rows()
+}
 
 pub type Transfers {}
 Transfers is tables.Shared { name = "transfer" }
@@ -173,4 +234,8 @@ pub Transfers is row_ids.Table {
 
 pub fn transfers() -> sql.Rows<Transfers> { Transfers.rows().read_only() }
 pub fn standing_transfers() -> sql.Rows<Transfers> { transfers().where("voided_at is null") }
-pub fn transfers_for(_: Milker) -> Editable<Transfers> { Transfers.rows() }
+
+pub fn transfers_for(edit tx: Tx, milker: Milker) -> Editable<Transfers> {
+  hold_token(edit tx, milker.by)
+  Transfers.rows()
+}

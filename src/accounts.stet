@@ -6,10 +6,10 @@ import server/db { Page, Tx }
 import server/http
 import server/row
 import server/verbs { Verbs }
-import ./access { Manager, Role }
+import ./access { Identity, Manager, Role }
 import ./inputs { Name, Paging }
 
-pub fn add_routes(edit router: http.Router<Text>) {
+pub fn add_routes(edit router: http.Router<Identity>) {
   router.change("POST /accounts", add_account)
   router.read("GET /accounts", list_accounts)
   router.change("DELETE /accounts/:id/token", revoke_token)
@@ -22,9 +22,10 @@ data NewAccount is Json { name: Name, role: Role }
 
 // Only the token's hash is stored, so this reply is the one chance to read it.
 fn add_account(manager: Manager, edit tx: Tx, new: NewAccount) -> http.Response {
+  rows = access.accounts_for(edit tx, manager)
   token = auth.new_token()
   id = row.required(tx.execute_one<Int>("""
-    insert into {access.accounts_for(manager)} (name, role, token_hash)
+    insert into {rows} (name, role, token_hash)
     values ({new.name}, {new.role}, {token.hash})
     returning id
     """))
@@ -35,19 +36,19 @@ fn add_account(manager: Manager, edit tx: Tx, new: NewAccount) -> http.Response 
 data Account is Json, Row { id: Int, name: Text, role: Role }
 
 fn list_accounts(manager: Manager, paging: Paging) -> Page<Account> {
-  db.page<Account>(access.accounts_for(manager), "id", paging.page())
+  db.page<Account>(access.accounts(manager), "id", paging.page())
 }
 
 // The account's last token stops working.
 fn replace_token(manager: Manager, edit tx: Tx, id: Int) -> http.Response {
+  rows = access.accounts_for(edit tx, manager)
   token = auth.new_token()
-  tx.must_change(
-    "update {access.accounts_for(manager)} set token_hash = {token.hash} where id = {id}"
-  )
+  tx.must_change("update {rows} set token_hash = {token.hash} where id = {id}")
   http.json_with_token(201, "token", token)
 }
 
 // The account stays, since the entries that it made refer to it.
 fn revoke_token(manager: Manager, edit tx: Tx, id: Int) {
-  tx.must_change("update {access.accounts_for(manager)} set token_hash = null where id = {id}")
+  rows = access.accounts_for(edit tx, manager)
+  tx.must_change("update {rows} set token_hash = null where id = {id}")
 }

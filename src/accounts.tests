@@ -177,3 +177,15 @@ test "a write that's waiting in the database is saved before its token's end is 
     })
   })
 }
+
+test "when two managers revoke each other at once, one of them is left" {
+  set_time_limit(5m)
+  with_server(() => {
+    managers = [hire("ann", :manager), hire("max", :manager)]
+    statuses = tasks.map_index(2, i => managers[i].delete("/accounts/{3 - i}/token").status())
+    expect statuses.sorted() == [204, 401]
+    for i, manager in managers {
+      expect manager.get("/accounts").status() == if statuses[i] == 204 { 200 } else { 401 }
+    }
+  })
+}

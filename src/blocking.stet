@@ -3,12 +3,12 @@
 import json { Json }
 import sql { Row }
 import server/db { Tx }
-import server/http { SignedIn }
+import server/http
 import server/verbs { Verbs }
-import ./access
+import ./access { Identity, Reader }
 import ./tanks
 
-pub fn add_routes(edit router: http.Router<Text>) {
+pub fn add_routes(edit router: http.Router<Identity>) {
   router.query("GET /tanks/:id/status", show_status)
 }
 
@@ -25,7 +25,7 @@ data Cause is Json, Row {
 
 data Status is Json { tank_id: Int, blocked: Bool, causes: List<Cause> }
 
-fn show_status(_: SignedIn<Text>, edit tx: Tx, id: Int) -> Status {
+fn show_status(_: Reader, edit tx: Tx, id: Int) -> Status {
   claim if succeeds { result.blocked == (result.causes.size > 0) }
 
   // The reply has all that the query found for this tank, and nothing else.

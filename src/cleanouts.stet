@@ -4,16 +4,16 @@ import format { Flat }
 import json { Json }
 import sql { Row }
 import server/db { Page, Tx }
-import server/http { Created, SignedIn }
+import server/http { Created }
 import server/row
 import server/row_ids { Id }
 import server/verbs { Verbs }
-import ./access { Cleanouts, Milker }
+import ./access { Cleanouts, Identity, Milker, Reader }
 import ./entries { Correction, Trail, Voiding }
 import ./inputs { Paging }
 import ./tanks
 
-pub fn add_routes(edit router: http.Router<Text>) {
+pub fn add_routes(edit router: http.Router<Identity>) {
   router.change("POST /cleanouts", record_cleanout)
   router.change("POST /cleanouts/:id/void", void_cleanout)
   router.read("GET /cleanouts", list_cleanouts)
@@ -28,7 +28,7 @@ fn record_cleanout(milker: Milker, edit tx: Tx, new: NewCleanout) -> Created<Cle
   now = entries.recording_time(new.at)
   tanks.must_exist(edit tx, new.tank_id)
 
-  rows = access.cleanouts_for(milker)
+  rows = access.cleanouts_for(edit tx, milker)
   if new.corrects is some(mistake) {
     entries.void(edit tx, rows, mistake.id, milker.id, mistake.reason)
   }
@@ -41,17 +41,18 @@ fn record_cleanout(milker: Milker, edit tx: Tx, new: NewCleanout) -> Created<Cle
 }
 
 fn void_cleanout(milker: Milker, edit tx: Tx, id: Int, voiding: Voiding) {
-  entries.void(edit tx, access.cleanouts_for(milker), id, milker.id, voiding.reason)
+  rows = access.cleanouts_for(edit tx, milker)
+  entries.void(edit tx, rows, id, milker.id, voiding.reason)
 }
 
 data Filter is http.Query { tank_id: Int? = none }
 
-fn list_cleanouts(_: SignedIn<Text>, filter: Filter, paging: Paging) -> Page<Cleanout> {
+fn list_cleanouts(_: Reader, filter: Filter, paging: Paging) -> Page<Cleanout> {
   var rows = access.cleanouts()
   if filter.tank_id is some(id) { rows = rows.where("tank_id = {id}") }
   db.page<Cleanout>(rows, "at desc, id desc", paging.page())
 }
 
-fn show_cleanout(_: SignedIn<Text>, edit tx: Tx, id: Int) -> Cleanout {
+fn show_cleanout(_: Reader, edit tx: Tx, id: Int) -> Cleanout {
   error.found(tx.find<Cleanout>(access.cleanouts(), id))
 }

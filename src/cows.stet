@@ -5,14 +5,14 @@ import json { Json }
 import sql { Row }
 import unicode
 import server/db { Page, Tx }
-import server/http { Created, SignedIn }
+import server/http { Created }
 import server/row_ids { Id }
 import server/verbs { Verbs }
-import ./access { Cows, Manager, Worker }
+import ./access { Cows, Identity, Manager, Reader, Worker }
 import ./inputs { Name, Paging }
 import ./withholding
 
-pub fn add_routes(edit router: http.Router<Text>) {
+pub fn add_routes(edit router: http.Router<Identity>) {
   router.change("POST /cows", add_cow)
   router.change("PUT /cows/:id", correct_tag)
   router.read("GET /cows", list_cows)
@@ -23,8 +23,9 @@ data Cow is Json, Row { id: Id<Cows>, tag: Text }
 data NewCow is Json { tag: Name }
 
 fn add_cow(worker: Worker, edit tx: Tx, new: NewCow) -> Created<Cow> {
+  rows = access.cows_for(edit tx, worker)
   added = tx.execute_one<Cow>("""
-    insert into {access.cows_for(worker)} (tag, tag_key)
+    insert into {rows} (tag, tag_key)
     values ({new.tag}, {unicode.name_key(new.tag)})
     on conflict (tag_key) do nothing returning id, tag
     """)
@@ -33,16 +34,16 @@ fn add_cow(worker: Worker, edit tx: Tx, new: NewCow) -> Created<Cow> {
 
 // If another cow has the tag, the unique key makes the reply a 409.
 fn correct_tag(manager: Manager, edit tx: Tx, id: Int, new: NewCow) -> Cow {
+  rows = access.cows_to_rename(edit tx, manager)
   error.found(tx.execute_one<Cow>("""
-    update {access.cows_to_rename(manager)}
-    set tag = {new.tag}, tag_key = {unicode.name_key(new.tag)}
+    update {rows} set tag = {new.tag}, tag_key = {unicode.name_key(new.tag)}
     where id = {id} returning id, tag
     """))
 }
 
 data Filter is http.Query { tag: Name? = none }
 
-fn list_cows(_: SignedIn<Text>, filter: Filter, paging: Paging) -> Page<Cow> {
+fn list_cows(_: Reader, filter: Filter, paging: Paging) -> Page<Cow> {
   var rows = access.cows()
   if filter.tag is some(tag) { rows = rows.where("tag_key = {unicode.name_key(tag)}") }
   db.page<Cow>(rows, "id", paging.page())
@@ -50,7 +51,7 @@ fn list_cows(_: SignedIn<Text>, filter: Filter, paging: Paging) -> Page<Cow> {
 
 data CowStatus is Json { id: Id<Cows>, tag: Text, withheld: Bool, withheld_until: Moment? }
 
-fn show_cow(_: SignedIn<Text>, edit tx: Tx, id: Int) -> CowStatus {
+fn show_cow(_: Reader, edit tx: Tx, id: Int) -> CowStatus {
   // She's called free exactly when every period that was found is over. Otherwise the reply gives
   // the end of the last one.
   claim if succeeds {

@@ -167,9 +167,13 @@ test "of two corrections at once only one is recorded, and the tank never looks 
   set_time_limit(5m)
   with_server(() => {
     (farm, kind) = (farm_with_one_of_each(), each(kinds))
+
+    // One account's writes take turns, so a race needs two.
+    other = hire("other", if kind == "treatments" { :veterinarian } else { :milker })
+    keepers = [farm.keeper_of(kind), other]
     statuses = simulate(only: [], () => tasks.map_index(3, i => {
       if i < 2 {
-        return correct(farm.keeper_of(kind), kind, correction_of(kind)).status()
+        return correct(keepers[i], kind, correction_of(kind)).status()
       }
 
       for _ in 0..4 { expect causes_of(2).size == 1 and causes_of(1).is_empty() }

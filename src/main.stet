@@ -8,7 +8,7 @@ import system
 import server/config
 import server/db { Db }
 import server/http
-import ./access { Role }
+import ./access { Identity, Role }
 import ./accounts
 import ./blocking
 import ./cleanouts
@@ -26,10 +26,19 @@ claim before http.Router.adds(_, route, _) {
 }
 
 // A request only gets a kind of entry's rows to write once it has passed the check for its role.
-claim before access.treatments_for(_) inside http.run_route { access.Veterinarian.admit returned _ }
-claim before access.milkings_for(_) inside http.run_route { access.Milker.admit returned _ }
-claim before access.transfers_for(_) inside http.run_route { access.Milker.admit returned _ }
-claim before access.cleanouts_for(_) inside http.run_route { access.Milker.admit returned _ }
+claim before access.treatments_for(_, _) inside http.run_route {
+  access.Veterinarian.admit returned _
+}
+
+claim before access.milkings_for(_, _) inside http.run_route { access.Milker.admit returned _ }
+claim before access.transfers_for(_, _) inside http.run_route { access.Milker.admit returned _ }
+claim before access.cleanouts_for(_, _) inside http.run_route { access.Milker.admit returned _ }
+
+// A route only writes once its caller's token is held, in the same transaction. A third way of
+// writing would need a claim like these two.
+claim before db.Tx.execute_one(_, _) inside db.change { access.hold_token returned _ }
+claim before db.Tx.must_change(_, _) inside db.change { access.hold_token returned _ }
+claim never uses Db.write except [db.Tx.execute_one, db.Tx.must_change]
 
 // An entry is voided in the name of whoever asked.
 claim before entries.void(_, _, _, account_id, _) inside http.run_route {
@@ -53,7 +62,7 @@ claim never uses Db.write except [
   accounts.revoke_token,
 ]
 
-fn add_routes(edit router: http.Router<Text>) {
+fn add_routes(edit router: http.Router<Identity>) {
   accounts.add_routes(edit router)
   cows.add_routes(edit router)
   tanks.add_routes(edit router)

@@ -5,17 +5,17 @@ import format { Flat }
 import json { Json }
 import sql { Row }
 import server/db { Page, Tx }
-import server/http { Created, SignedIn }
+import server/http { Created }
 import server/row
 import server/row_ids { Id }
 import server/verbs { Verbs }
-import ./access { Milker, Milkings }
+import ./access { Identity, Milker, Milkings, Reader }
 import ./cows
 import ./entries { Correction, Trail, Voiding }
 import ./inputs { Paging }
 import ./tanks
 
-pub fn add_routes(edit router: http.Router<Text>) {
+pub fn add_routes(edit router: http.Router<Identity>) {
   router.change("POST /milkings", record_milking)
   router.change("POST /milkings/:id/void", void_milking)
   router.read("GET /milkings", list_milkings)
@@ -37,7 +37,7 @@ fn record_milking(milker: Milker, edit tx: Tx, new: NewMilking) -> Created<Milki
   cows.must_exist(edit tx, new.cow_id)
   tanks.must_exist(edit tx, new.tank_id)
 
-  rows = access.milkings_for(milker)
+  rows = access.milkings_for(edit tx, milker)
   if new.corrects is some(mistake) {
     entries.void(edit tx, rows, mistake.id, milker.id, mistake.reason)
   }
@@ -50,18 +50,19 @@ fn record_milking(milker: Milker, edit tx: Tx, new: NewMilking) -> Created<Milki
 }
 
 fn void_milking(milker: Milker, edit tx: Tx, id: Int, voiding: Voiding) {
-  entries.void(edit tx, access.milkings_for(milker), id, milker.id, voiding.reason)
+  rows = access.milkings_for(edit tx, milker)
+  entries.void(edit tx, rows, id, milker.id, voiding.reason)
 }
 
 data Filter is http.Query { cow_id: Int? = none, tank_id: Int? = none }
 
-fn list_milkings(_: SignedIn<Text>, filter: Filter, paging: Paging) -> Page<Milking> {
+fn list_milkings(_: Reader, filter: Filter, paging: Paging) -> Page<Milking> {
   var rows = access.milkings()
   if filter.cow_id is some(id) { rows = rows.where("cow_id = {id}") }
   if filter.tank_id is some(id) { rows = rows.where("tank_id = {id}") }
   db.page<Milking>(rows, "at desc, id desc", paging.page())
 }
 
-fn show_milking(_: SignedIn<Text>, edit tx: Tx, id: Int) -> Milking {
+fn show_milking(_: Reader, edit tx: Tx, id: Int) -> Milking {
   error.found(tx.find<Milking>(access.milkings(), id))
 }

@@ -4,13 +4,13 @@ import json { Json }
 import sql { Row }
 import unicode
 import server/db { Page, Tx }
-import server/http { Created, SignedIn }
+import server/http { Created }
 import server/row_ids { Id }
 import server/verbs { Verbs }
-import ./access { Manager, Tanks, Worker }
+import ./access { Identity, Manager, Reader, Tanks, Worker }
 import ./inputs { Name, Paging }
 
-pub fn add_routes(edit router: http.Router<Text>) {
+pub fn add_routes(edit router: http.Router<Identity>) {
   router.change("POST /tanks", add_tank)
   router.change("PUT /tanks/:id", correct_name)
   router.read("GET /tanks", list_tanks)
@@ -20,8 +20,9 @@ data Tank is Json, Row { id: Id<Tanks>, name: Text }
 data NewTank is Json { name: Name }
 
 fn add_tank(worker: Worker, edit tx: Tx, new: NewTank) -> Created<Tank> {
+  rows = access.tanks_for(edit tx, worker)
   added = tx.execute_one<Tank>("""
-    insert into {access.tanks_for(worker)} (name, name_key)
+    insert into {rows} (name, name_key)
     values ({new.name}, {unicode.name_key(new.name)})
     on conflict (name_key) do nothing returning id, name
     """)
@@ -30,14 +31,14 @@ fn add_tank(worker: Worker, edit tx: Tx, new: NewTank) -> Created<Tank> {
 
 // If another tank has the name, the unique key makes the reply a 409.
 fn correct_name(manager: Manager, edit tx: Tx, id: Int, new: NewTank) -> Tank {
+  rows = access.tanks_to_rename(edit tx, manager)
   error.found(tx.execute_one<Tank>("""
-    update {access.tanks_to_rename(manager)}
-    set name = {new.name}, name_key = {unicode.name_key(new.name)}
+    update {rows} set name = {new.name}, name_key = {unicode.name_key(new.name)}
     where id = {id} returning id, name
     """))
 }
 
-fn list_tanks(_: SignedIn<Text>, paging: Paging) -> Page<Tank> {
+fn list_tanks(_: Reader, paging: Paging) -> Page<Tank> {
   db.page<Tank>(access.tanks(), "id", paging.page())
 }
 

@@ -5,16 +5,16 @@ import format { Flat }
 import json { Json }
 import sql { Row }
 import server/db { Page, Tx }
-import server/http { Created, SignedIn }
+import server/http { Created }
 import server/row
 import server/row_ids { Id }
 import server/verbs { Verbs }
-import ./access { Milker, Transfers }
+import ./access { Identity, Milker, Reader, Transfers }
 import ./entries { Correction, Trail, Voiding }
 import ./inputs { Paging }
 import ./tanks
 
-pub fn add_routes(edit router: http.Router<Text>) {
+pub fn add_routes(edit router: http.Router<Identity>) {
   router.change("POST /transfers", record_transfer)
   router.change("POST /transfers/:id/void", void_transfer)
   router.read("GET /transfers", list_transfers)
@@ -37,7 +37,7 @@ fn record_transfer(milker: Milker, edit tx: Tx, new: NewTransfer) -> Created<Tra
   tanks.must_exist(edit tx, new.from_tank_id)
   tanks.must_exist(edit tx, new.to_tank_id)
 
-  rows = access.transfers_for(milker)
+  rows = access.transfers_for(edit tx, milker)
   if new.corrects is some(mistake) {
     entries.void(edit tx, rows, mistake.id, milker.id, mistake.reason)
   }
@@ -51,18 +51,19 @@ fn record_transfer(milker: Milker, edit tx: Tx, new: NewTransfer) -> Created<Tra
 }
 
 fn void_transfer(milker: Milker, edit tx: Tx, id: Int, voiding: Voiding) {
-  entries.void(edit tx, access.transfers_for(milker), id, milker.id, voiding.reason)
+  rows = access.transfers_for(edit tx, milker)
+  entries.void(edit tx, rows, id, milker.id, voiding.reason)
 }
 
 data Filter is http.Query { from_tank_id: Int? = none, to_tank_id: Int? = none }
 
-fn list_transfers(_: SignedIn<Text>, filter: Filter, paging: Paging) -> Page<Transfer> {
+fn list_transfers(_: Reader, filter: Filter, paging: Paging) -> Page<Transfer> {
   var rows = access.transfers()
   if filter.from_tank_id is some(id) { rows = rows.where("from_tank_id = {id}") }
   if filter.to_tank_id is some(id) { rows = rows.where("to_tank_id = {id}") }
   db.page<Transfer>(rows, "at desc, id desc", paging.page())
 }
 
-fn show_transfer(_: SignedIn<Text>, edit tx: Tx, id: Int) -> Transfer {
+fn show_transfer(_: Reader, edit tx: Tx, id: Int) -> Transfer {
   error.found(tx.find<Transfer>(access.transfers(), id))
 }

@@ -4,17 +4,17 @@ import format { Flat }
 import json { Json }
 import sql { Row }
 import server/db { Page, Tx }
-import server/http { Created, SignedIn }
+import server/http { Created }
 import server/row
 import server/row_ids { Id }
 import server/verbs { Verbs }
-import ./access { Treatments, Veterinarian }
+import ./access { Identity, Reader, Treatments, Veterinarian }
 import ./cows
 import ./entries { Correction, Trail, Voiding }
 import ./inputs { Name, Paging }
 import ./withholding { Hours }
 
-pub fn add_routes(edit router: http.Router<Text>) {
+pub fn add_routes(edit router: http.Router<Identity>) {
   router.change("POST /treatments", record_treatment)
   router.change("POST /treatments/:id/void", void_treatment)
   router.read("GET /treatments", list_treatments)
@@ -53,7 +53,7 @@ fn record_treatment(vet: Veterinarian, edit tx: Tx, new: NewTreatment) -> Create
   now = entries.recording_time(new.given_at)
   cows.must_exist(edit tx, new.cow_id)
 
-  rows = access.treatments_for(vet)
+  rows = access.treatments_for(edit tx, vet)
   if new.corrects is some(mistake) {
     entries.void(edit tx, rows, mistake.id, vet.id, mistake.reason)
   }
@@ -75,17 +75,18 @@ fn record_treatment(vet: Veterinarian, edit tx: Tx, new: NewTreatment) -> Create
 }
 
 fn void_treatment(vet: Veterinarian, edit tx: Tx, id: Int, voiding: Voiding) {
-  entries.void(edit tx, access.treatments_for(vet), id, vet.id, voiding.reason)
+  rows = access.treatments_for(edit tx, vet)
+  entries.void(edit tx, rows, id, vet.id, voiding.reason)
 }
 
 data Filter is http.Query { cow_id: Int? = none }
 
-fn list_treatments(_: SignedIn<Text>, filter: Filter, paging: Paging) -> Page<Treatment> {
+fn list_treatments(_: Reader, filter: Filter, paging: Paging) -> Page<Treatment> {
   var rows = access.treatments()
   if filter.cow_id is some(id) { rows = rows.where("cow_id = {id}") }
   db.page<Treatment>(rows, "given_at desc, id desc", paging.page())
 }
 
-fn show_treatment(_: SignedIn<Text>, edit tx: Tx, id: Int) -> Treatment {
+fn show_treatment(_: Reader, edit tx: Tx, id: Int) -> Treatment {
   error.found(tx.find<Treatment>(access.treatments(), id))
 }
