@@ -12,25 +12,29 @@ ADMIN = "a token for the admin in this test"
 
 # Odd cows are milked twice a day into tank 1, and even cows into tank 3, which is cleaned each
 # night. Tanks 1 and 2 are never cleaned, and milk goes between them every hour. Each cow is treated
-# every 100 days, which withholds eight of her milkings. Cow 2 was also withheld for a century before
-# all of that, and has since had a period of 0 hours on each day.
+# every 100 days, which withholds eight of her milkings, and has a period of 0 hours on each day.
+# Cow 2 was also withheld for a century before all of that. Tank 6 was filled by 6,000 transfers that
+# all give the same time, and has fed tank 7 as many times since.
 HISTORY = f"""
 create temporary table day as
   select n, timestamptz '2010-01-01Z' + n * interval '24h' as at from generate_series(0, {DAYS - 1}) n;
 insert into cow (tag, tag_key) select n, n from generate_series(1, {COWS}) n;
-insert into tank (name, name_key) select n, n from generate_series(1, 4) n;
+insert into tank (name, name_key) select n, n from generate_series(1, 7) n;
 insert into treatment (cow_id, medicine, given_at, withheld_until, recorded_by, recorded_at)
   select cow.id, 'Penicillin', at, at + interval '96h', 1, now() from day, cow where n % 100 = 0;
 insert into treatment (cow_id, medicine, given_at, withheld_until, recorded_by, recorded_at)
   values (2, 'Lead', '2009-01-01Z', '2109-01-01Z', 1, now());
 insert into treatment (cow_id, medicine, given_at, withheld_until, recorded_by, recorded_at)
-  select 2, 'Vitamins', at, at, 1, now() from day;
+  select cow.id, 'Vitamins', at, at, 1, now() from day, cow;
 insert into milking (cow_id, tank_id, at, recorded_by, recorded_at)
   select cow.id, 3 - cow.id % 2 * 2, at + hour * interval '1h' + cow.id * interval '1s', 1, now()
   from day, unnest(array[5, 17]) hour, cow order by 3;
 insert into transfer (from_tank_id, to_tank_id, at, recorded_by, recorded_at)
   select 1 + hour % 2, 2 - hour % 2, at + hour * interval '1h', 1, now()
   from day, generate_series(0, 23) hour;
+insert into transfer (from_tank_id, to_tank_id, at, recorded_by, recorded_at)
+  select 5 + step, 6 + step, timestamptz '2010-01-01Z' + step * n * interval '1h', 1, now()
+  from generate_series(1, 6000) n, generate_series(0, 1) step;
 insert into cleanout (tank_id, at, recorded_by, recorded_at)
   select 3, at + interval '23h', 1, now() from day;
 """
@@ -67,7 +71,8 @@ def check_answers():
         causes = call(f"/tanks/{tank}/status")["causes"]
         assert len(causes) == COWS // 2 * DAYS // 100, len(causes)
         assert all(cause["cow_id"] % 2 == 1 and len(cause["milking_ids"]) == 8 for cause in causes)
-    assert call("/tanks/3/status")["blocked"] is False
+    for tank in (3, 7):
+        assert call(f"/tanks/{tank}/status")["blocked"] is False
     assert call("/cows/1")["withheld"] is False
     assert call("/cows/2")["withheld_until"] == "2109-01-01T00:00:00.000Z"
     for path in ("/treatments", "/milkings", "/milkings?cow_id=1", "/transfers", "/cleanouts"):
