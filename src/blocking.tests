@@ -1,5 +1,7 @@
 import keys
+import server/row
 import server/scenarios { anonymous }
+import server/test_db
 import ./access { Role }
 import ./dairy {
   Farm, causes_of, fake_keys, hire, id_of, new_cow, new_tank, open_farm, with_server,
@@ -175,5 +177,101 @@ test "the earliest time that can be written is like any other" {
     )
     _ = farm.milker.post("/milkings", `{"cow_id":1,"tank_id":1,"at":"0000-01-01T00:30:00Z"}`)
     expect causes_of(tank) == [id_of(treatment)]
+  })
+}
+
+// ## The work that a status takes
+
+// For `days` days, each cow is milked once into tank 1 or 2, by turns, and that tank is pumped into
+// the other. Tank 4 was filled from tank 3 at one moment, and feeds tank 1 every day.
+data Shape {
+  cow_count: Int,
+  days_between_treatments: Int,
+  withhold_hours: Int,
+  tied_transfers: Int,
+  is_cleaned: Bool,
+  has_statistics: Bool,
+}
+
+const days = 300
+
+fn fill(edit tx: Tx, shape: Shape) {
+  tx.execute("insert into tank (name, name_key) select n, n from generate_series(1, 4) n")
+  tx.execute("""
+    with day as (
+      select n, {dairy.hour(-24 * days)}::timestamptz + n * interval '24h' as at
+      from generate_series(1, {days}::int) n
+    ),
+    herd as (
+      insert into cow (tag, tag_key) select n, n from generate_series(1, {shape.cow_count}::int) n
+      returning id
+    ),
+    treated as (
+      insert into treatment (cow_id, medicine, given_at, withheld_until, recorded_by, recorded_at)
+      select herd.id, 'Garlic', at, at + {1h * shape.withhold_hours}, 1, now() from day, herd
+      where n % {shape.days_between_treatments} = 0
+    ),
+    milked as (
+      insert into milking (cow_id, tank_id, at, recorded_by, recorded_at)
+      select herd.id, 1 + n % 2, at + interval '5h', 1, now() from day, herd
+    ),
+    pumped as (
+      insert into transfer (from_tank_id, to_tank_id, at, recorded_by, recorded_at)
+      select 1 + n % 2, 2 - n % 2, at + interval '6h', 1, now() from day
+      union all select 4, 1, at + interval '1h', 1, now() from day
+      union all select 3, 4, at, 1, now() from day, generate_series(1, {shape.tied_transfers}::int)
+      where n = 1
+    )
+    insert into cleanout (tank_id, at, recorded_by, recorded_at)
+    select 1 + n % 2, at + interval '7h', 1, now() from day where {shape.is_cleaned}
+    """)
+
+  if shape.has_statistics {
+    tx.execute("analyze cow, tank, treatment, milking, transfer, cleanout")
+  }
+}
+
+// Counts each entry, and each pair of a treatment and a milking in its period.
+fn size_of_history(edit tx: Tx) -> Int {
+  row.required(tx.one<Int>("""
+    select (select count(*) from treatment) + (select count(*) from milking)
+      + (select count(*) from transfer) + (select count(*) from cleanout)
+      + (select count(*) from treatment join milking using (cow_id)
+          where given_at <= at and at < withheld_until)
+    """))
+}
+
+fn rows_read_so_far(edit tx: Tx) -> Int {
+  row.required(tx.one<Int>("""
+    select sum(pg_stat_get_xact_tuples_returned(oid))::bigint from pg_class
+    where relnamespace = 'public'::regnamespace
+    """))
+}
+
+test "a status reads only a few rows for each entry, whatever shape the history has" {
+  set_time_limit(5m)
+  (days_between_treatments, withhold_hours) = each((1, 0), (1, 96), (100, 876_600), (1000, 0))
+  shape = Shape {
+    cow_count: each(1, 8),
+    days_between_treatments,
+    withhold_hours,
+    tied_transfers: each(1, 300),
+    is_cleaned: each(false, true),
+    has_statistics: each(false, true),
+  }
+
+  with_server(() => with db.Pool = db.new_pool(), db.Db = test_db.of_scene() {
+    (size, rows_read) = db.transaction(tx => {
+      fill(edit tx, shape)
+      entries = size_of_history(edit tx)
+
+      // These tables are so small that Postgres wouldn't always bother with an index.
+      _ = tx.one<Text>("select set_config('enable_seqscan', 'off', true)")
+      before = rows_read_so_far(edit tx)
+      _ = find_causes(edit tx, 2)
+      (entries, rows_read_so_far(edit tx) - before)
+    })
+
+    expect 0 < rows_read <= 4 * size
   })
 }
