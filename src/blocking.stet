@@ -41,16 +41,18 @@ fn show_status(_: Reader, edit tx: Tx, id: Int) -> Status {
 
 // Follows the milk backward. A row of `span` says that all that entered a tank from `since` to
 // `until`, both included, has reached the tank that was asked about. The first is that tank since
-// its last cleanout. The latest transfers in a span each lead to two more: the source tank from its
-// last cleanout to the transfer, and what's left of the span before the transfer. Taking only the
-// latest keeps the work in proportion to the transfers, even if a tank is never cleaned, and
-// `union` ends a circle of transfers at one moment.
+// its last cleanout. A transfer at the very end of a span leads to its source, from that tank's
+// last cleanout to the transfer. A span also leads to a shorter one, which ends at its previous
+// transfer. `union` drops the repeats, so the work is in proportion to the transfers, and a circle
+// ends.
 //
 // Entries at the same moment could have happened in any order, so this assumes the worst: a
 // cleanout doesn't remove milk that enters or leaves at its own moment.
 //
-// `offset 0` makes Postgres join in the order that's written. Left to itself, it starts from every
-// treatment that was ever given, even for a tank that was cleaned an hour ago.
+// Few milkings are withheld, so it then starts from the treatments that weren't over by the first
+// milking in any span, and keeps those of their milkings that fall in one. `offset 0` makes
+// Postgres join in that order, and `between` on a tank's id keeps it from searching every tank's
+// milkings.
 fn find_causes(edit tx: Tx, tank_id: Int) -> List<Cause> {
   claim if succeeds {
     any Tx.all<Cause>(_, _) returned rows { result == rows }
@@ -67,38 +69,51 @@ fn find_causes(edit tx: Tx, tank_id: Int) -> List<Cause> {
       select earlier.tank_id, earlier.since, earlier.until
       from span
       cross join lateral (
-        select transfer.from_tank_id, transfer.at from {access.standing_transfers()}
-        where transfer.to_tank_id = span.tank_id and transfer.at between span.since and span.until
-        order by transfer.at desc fetch first 1 row with ties
-      ) latest
-      cross join lateral (
-        select latest.from_tank_id, coalesce(max(cleanout.at), '-infinity'), latest.at
-        from {access.standing_cleanouts()}
-        where cleanout.tank_id = latest.from_tank_id and cleanout.at < latest.at
-        union all
-        select span.tank_id, span.since, latest.at - interval '1 microsecond'
+        select transfer.from_tank_id, coalesce(cleaned.at, '-infinity'), transfer.at
+        from {access.standing_transfers()}
+        cross join lateral (
+          select max(cleanout.at) as at from {access.standing_cleanouts()}
+          where cleanout.tank_id = transfer.from_tank_id and cleanout.at < transfer.at
+        ) cleaned
+        where transfer.to_tank_id = span.tank_id and transfer.at = span.until
+        union all (
+          select span.tank_id, span.since, transfer.at from {access.standing_transfers()}
+          where transfer.to_tank_id = span.tank_id
+            and span.since <= transfer.at and transfer.at < span.until
+          order by transfer.at desc limit 1
+        )
       ) earlier (tank_id, since, until)
     ),
     reached as (
-      select tank_id, since, max(until) as until from span group by tank_id, since
+      select tank_id, range_agg(tstzrange(since, until, '[]')) as times from span group by tank_id
+    ),
+    earliest as (
+      select min(first.at) as at from reached
+      cross join lateral (
+        select milking.at from {access.standing_milkings()}
+        where milking.tank_id between reached.tank_id and reached.tank_id
+          and milking.at >= lower(reached.times)
+        order by milking.tank_id, milking.at limit 1
+      ) first
     )
     select cow.id as cow_id, cow.tag as cow_tag, treated.id as treatment_id, treated.medicine,
       treated.given_at, treated.withheld_until,
-      array_agg(distinct milked.id order by milked.id) as milking_ids
-    from reached
+      array_agg(milked.id order by milked.id) as milking_ids
+    from earliest
     cross join lateral (
-      select milking.id, milking.cow_id, milking.at from {access.standing_milkings()}
-      where milking.tank_id = reached.tank_id and milking.at between reached.since and reached.until
-      offset 0
-    ) milked
-    cross join lateral (
-      select treatment.id, treatment.medicine, treatment.given_at, treatment.withheld_until
-      from {access.standing_treatments()}
-      where treatment.cow_id = milked.cow_id
-        and treatment.given_at <= milked.at and milked.at < treatment.withheld_until
+      select treatment.* from {access.standing_treatments()}
+      where treatment.withheld_until > earliest.at
       offset 0
     ) treated
-    join {access.cows()} on cow.id = milked.cow_id
+    cross join lateral (
+      select milking.id, milking.tank_id, milking.at from {access.standing_milkings()}
+      where milking.cow_id = treated.cow_id
+        and greatest(treated.given_at, earliest.at) <= milking.at
+        and milking.at < treated.withheld_until
+      offset 0
+    ) milked
+    join reached on reached.tank_id = milked.tank_id and reached.times @> milked.at
+    join {access.cows()} on cow.id = treated.cow_id
     group by cow.id, cow.tag, treated.id, treated.medicine, treated.given_at, treated.withheld_until
     order by cow.id, treated.id
     """)

@@ -168,5 +168,7 @@ pub Migrations is db.Schema {
     db_rules.on_delete("account_is_kept", "account", "false").ignorable(),
     db_rules.on_delete("cow_is_kept", "cow", "false").ignorable(),
     db_rules.on_delete("tank_is_kept", "tank", "false").ignorable(),
+    db.step("index_period_ends", "create index treatment_by_end on treatment (withheld_until)")
+      .ignorable(),
   ]
 }
