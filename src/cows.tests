@@ -1,7 +1,7 @@
 import keys
 import server/scenarios
 import ./access { Role }
-import ./dairy { new_cow, admin, fake_keys, hire, with_server }
+import ./dairy { new_cow, admin, fake_keys, hire, new_tank, with_server }
 
 with scenarios, Keys, KeyChecks = fake_keys()
 
@@ -35,6 +35,30 @@ test "everyone but a collector adds cows, and only a manager changes a tag" {
       expect client.post("/cows", body).status() == if role == :collector { 403 } else { 201 }
       renamed = client.put("/cows/{id}", `{"tag":"A13"}`)
       expect renamed.status() == if role == :manager { 200 } else { 403 }
+    }
+  })
+}
+
+test "a character that can't be seen doesn't make a second cow or tank" {
+  with_server(() => {
+    _ = (new_cow("A12"), new_cow("B7"), new_tank("A12"), new_tank("B7"))
+    for (path, field) in [("/cows", "tag"), ("/tanks", "name")] {
+      for name in [
+        "\u{feff}A12",
+        "A12\u{200b}",
+        "A\u{ad}12",
+        "A12\u{1d}",
+        "A\u{200d}12",
+        "\u{200b}",
+      ] {
+        body = json.object().put(field, name).finish()
+        expect admin().post(path, body).status() == 400
+        expect admin().put("{path}/2", body).status() == 400
+      }
+
+      for name in ["Große Zoë 2", " 牛-7\r\n", "Daisy 🐄", "گل\u{200c}ها"] {
+        expect admin().post(path, json.object().put(field, name).finish()).status() == 201
+      }
     }
   })
 }
