@@ -35,7 +35,8 @@
 - Any veterinarian may void any treatment, and any milker any of the other entries. A manager can't.
 - Voiding can't be undone, and a second try gets 409. Record the entry again instead.
 - Voiding or correcting a treatment is the only way to shorten a cow's wait.
-- Cows' tags, and tanks' names, are unique regardless of case and of spaces at either end.
+- Cows' tags, and tanks' names, are unique regardless of case and of spaces at either end. A new
+  one gets 400 if it has an invisible character, or any but an ordinary space inside it.
 - Names, tags and medicines have up to 200 characters, and reasons up to 2,000.
 - Accounts, cows and tanks are never deleted, and an account's name and role never change.
 - Ending a token waits for a write that it's making. A read that has begun may still be answered.

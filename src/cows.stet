@@ -9,7 +9,7 @@ import server/http { Created }
 import server/row_ids { Id }
 import server/verbs { Verbs }
 import ./access { Cows, Identity, Manager, Reader, Worker }
-import ./inputs { Name, Paging }
+import ./inputs { Label, Name, Paging }
 import ./withholding
 
 pub fn add_routes(edit router: http.Router<Identity>) {
@@ -20,7 +20,7 @@ pub fn add_routes(edit router: http.Router<Identity>) {
 }
 
 data Cow is Json, Row { id: Id<Cows>, tag: Text }
-data NewCow is Json { tag: Name }
+data NewCow is Json { tag: Label }
 
 fn add_cow(worker: Worker, edit tx: Tx, new: NewCow) -> Created<Cow> {
   rows = access.cows_for(edit tx, worker)

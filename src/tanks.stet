@@ -8,7 +8,7 @@ import server/http { Created }
 import server/row_ids { Id }
 import server/verbs { Verbs }
 import ./access { Identity, Manager, Reader, Tanks, Worker }
-import ./inputs { Name, Paging }
+import ./inputs { Label, Paging }
 
 pub fn add_routes(edit router: http.Router<Identity>) {
   router.change("POST /tanks", add_tank)
@@ -17,7 +17,7 @@ pub fn add_routes(edit router: http.Router<Identity>) {
 }
 
 data Tank is Json, Row { id: Id<Tanks>, name: Text }
-data NewTank is Json { name: Name }
+data NewTank is Json { name: Label }
 
 fn add_tank(worker: Worker, edit tx: Tx, new: NewTank) -> Created<Tank> {
   rows = access.tanks_for(edit tx, worker)
