@@ -6,6 +6,18 @@
   since been emptied and cleaned is clear, and nobody is told about the load that it sent out.
 - **Should it take two people to lift a block?** Today one milker can void a milking or a transfer,
   and one veterinarian a treatment. The register keeps who did it, when and why.
+- **Should a manager be able to act as a veterinarian or a milker?** Whoever replaces a token is
+  shown the new one. So a manager can void a treatment with it, and the register then names the
+  veterinarian. Only the server's log shows the replacement. The alternative is to record each one,
+  or to let only an account's holder replace its token.
+- **Should a renamed cow or tank keep its old name on record?** Today a manager can rename a withheld
+  A12 and add a new A12, who is free. The register keeps no trace of that.
+- **Should lookalike tags be one cow?** A12, A 12, A012 and A12 with a Cyrillic A are four cows, and
+  a treatment of one doesn't withhold the others. A fixed format for tags would rule that out.
+- **Should a treatment be accepted from a clock that's slightly fast?** One that's two seconds ahead
+  gets 400, and withholds nothing until it's sent again. Only an early cleanout could clear a tank.
+- **Should revoking account 1's token be refused?** It gets 204, and ADMIN_TOKEN still works. Nor
+  does changing ADMIN_TOKEN end a token that was issued for account 1, so after a leak, do both.
 
 ## Rules that must always hold
 1. A cow stays withheld until her last period ends. A new treatment never shortens her wait.
@@ -32,7 +44,8 @@
 - An entry may be any amount late, back to the year 0 in UTC.
 - Milking a withheld cow, or a transfer out of a blocked tank, is recorded and never refused.
 - An entry that names an unknown cow or tank gets 404, and a transfer from a tank to itself gets 400.
-- Any veterinarian may void any treatment, and any milker any of the other entries. A manager can't.
+- Any veterinarian may void any treatment, and any milker any of the other entries. A manager's own
+  token can't.
 - Voiding can't be undone, and a second try gets 409. Record the entry again instead.
 - Voiding or correcting a treatment is the only way to shorten a cow's wait.
 - Cows' tags, and tanks' names, are unique regardless of case and of spaces at either end. A new
