@@ -1,13 +1,15 @@
 import codec
 import keys
 import tasks
-import server/db
+import server/db { Schema }
 import server/scenarios { TestClient, anonymous, server_log, wait }
 import server/test_db
 import ./access { Role }
+import ./database
+import ./main
 import ./dairy {
-  admin, causes_of, fake_keys, farm_with_one_of_each, hire, kinds, strike_out, with_server,
-  with_token,
+  admin, causes_of, fake_keys, farm_with_a_second_manager, farm_with_one_of_each, hire, kinds,
+  strike_out, with_server, with_token,
 }
 
 with scenarios, Keys, keys.KeyChecks = fake_keys()
@@ -56,6 +58,49 @@ test "only a manager sees accounts or changes tokens" {
       expect client.post("/accounts/1/token", "").status() == 403
       expect client.delete("/accounts/1/token").status() == 403
     }
+  })
+}
+
+test "account 1's token can't be revoked or replaced, and the reply says what to do instead" {
+  with_server(() => {
+    (farm, manager) = farm_with_a_second_manager()
+    before = everything_stored()
+    for method in ["DELETE", "POST"] {
+      for client in [admin(), manager] {
+        refused = client.call(method, "/accounts/1/token", "")
+        expect refused.status() == 409 and not refused.contains(`"token"`)
+        expect refused.text_at("error").contains("Change the ADMIN_TOKEN setting")
+      }
+
+      expect farm.milker.call(method, "/accounts/1/token", "").status() == 403
+    }
+
+    expect everything_stored() == before
+    expect admin().post("/cows", `{"tag":"B7"}`).status() == 201
+  })
+}
+
+// Starts the server on the tables of a version that issued tokens for account 1. Each of the
+// accounts 1 to 3 has the token "old token N".
+fn with_upgraded_server(scene: fn()) {
+  inserts: List<Sql> = [
+    "insert into account (name, role) values ('vera', 'veterinarian'), ('max', 'manager')",
+    "update account set token_hash = sha256(convert_to('old token ' || id, 'utf8'))",
+  ]
+
+  test_db.run(main.main, database.Migrations.steps[..23], inserts: inserts, scene)
+}
+
+fn old_token(id: Int) -> TestClient { with_token("account {id}", "old token {id}") }
+
+test "a token that an older version issued for account 1 signs nobody in" {
+  with_upgraded_server(() => {
+    expect old_token(2).get("/cows").status() == 200
+    expect old_token(3).post("/cows", `{"tag":"A12"}`).status() == 201
+    expect admin().post("/cows", `{"tag":"B7"}`).status() == 201
+
+    expect old_token(1).get("/cows").status() == 401
+    expect old_token(1).post("/cows", `{"tag":"C3"}`).status() == 401
   })
 }
 

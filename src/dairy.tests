@@ -69,6 +69,16 @@ pub fn open_farm() -> Farm {
   Farm { vet: hire("vera", :veterinarian), milker: hire("milo", :milker) }
 }
 
+// Account 2 is the vet, 3 the milker, and 4 the manager that's returned. The milker has added cow
+// 1, A12, and tanks 1 and 2, Parlor and Silo.
+pub fn farm_with_a_second_manager() -> (Farm, TestClient) {
+  (farm, manager) = (open_farm(), hire("max", :manager))
+  _ = farm.milker.post("/cows", `{"tag":"A12"}`)
+  _ = farm.milker.post("/tanks", `{"name":"Parlor"}`)
+  _ = farm.milker.post("/tanks", `{"name":"Silo"}`)
+  (farm, manager)
+}
+
 pub fn Farm.treat(self, cow: Int, at: Int, hours: Int) -> Reply {
   @vet.post("/treatments", treatment(cow, at, hours).finish())
 }
