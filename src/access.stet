@@ -23,6 +23,8 @@ pub Role is Row
 
 // Who signed in. There's no hash for the admin's token, which is a setting.
 pub type Identity { pub readonly account_id: Int, token_hash: [u8; 32]? }
+  // Each account has one way in, so ending that shuts it.
+  claim (@account_id == admin_id) == (@token_hash is none)
 
 pub type Reader = SignedIn<Identity>
 pub type Manager = Staff<Identity>

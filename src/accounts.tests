@@ -104,6 +104,35 @@ test "a token that an older version issued for account 1 signs nobody in" {
   })
 }
 
+type OldAccount = Int where 1 <= it <= 3
+
+// Has each way that anyone has had to sign in, with the account that it's for.
+type Logins = List<(Int, TestClient)>
+
+fn working(logins: Logins) -> List<Bool> {
+  logins.map(((_, client)) => client.get("/cows").status() == 200)
+}
+
+test "a manager is told that a token has ended exactly when every old way into its account has" (
+  endings: [(OldAccount, Bool); 4],
+) {
+  set_time_limit(5m)
+  with_upgraded_server(() => {
+    var logins: Logins = [(1, admin()), (1, old_token(1)), (2, old_token(2)), (3, old_token(3))]
+    manager = hire("ann", :manager)
+    for (id, is_replaced) in endings {
+      before = working(logins)
+      reply = manager.call(if is_replaced { "POST" } else { "DELETE" }, "/accounts/{id}/token", "")
+      is_told = reply.status() < 300
+      for i, works in working(logins) {
+        expect works == (before[i] and not (is_told and logins[i].0 == id))
+      }
+
+      if is_told and is_replaced { logins.push((id, with_token("new", reply.text_at("token")))) }
+    }
+  })
+}
+
 // Returns every row of every table, with bytes in hex.
 fn everything_stored() -> Text {
   dump = test_db.rows("""
