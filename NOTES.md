@@ -16,8 +16,6 @@
   a treatment of one doesn't withhold the others. A fixed format for tags would rule that out.
 - **Should a treatment be accepted from a clock that's slightly fast?** One that's two seconds ahead
   gets 400, and withholds nothing until it's sent again. Only an early cleanout could clear a tank.
-- **Should revoking account 1's token be refused?** It gets 204, and ADMIN_TOKEN still works. Nor
-  does changing ADMIN_TOKEN end a token that was issued for account 1, so after a leak, do both.
 
 ## Rules that must always hold
 1. A cow stays withheld until her last period ends. A new treatment never shortens her wait.
@@ -30,7 +28,8 @@
 5. Only veterinarians record or correct treatments, and only milkers record or correct milkings,
    transfers and cleanouts. Someone who isn't signed in sees nothing.
 6. No entry is ever lost or rewritten. A mistaken one stays on record, with who voided it and why.
-7. Once a manager has been told that a token is revoked or replaced, nothing more is saved under it.
+7. Once a manager has been told that a token is revoked or replaced, it no longer works, whichever
+   account it's for, and nothing more is saved under it.
 
 ## Other rules
 - A period includes the moment that the medicine is given, and not the moment that it ends. So a
@@ -53,4 +52,4 @@
 - Names, tags and medicines have up to 200 characters, and reasons up to 2,000.
 - Accounts, cows and tanks are never deleted, and an account's name and role never change.
 - Ending a token waits for a write that it's making. A read that has begun may still be answered.
-- Revoking account 1's token doesn't end ADMIN_TOKEN. Change that setting instead.
+- A token that an older version issued for account 1 gets 401.

@@ -71,8 +71,32 @@ pub Milker is verbs.Caller<Identity> {
   }
 }
 
-// The first migration adds this account, which is a manager.
+// The first migration adds this account, which is a manager. Only ADMIN_TOKEN signs in as it.
 const admin_id = 1
+
+// A manager who may end the token of the account in the path. This is checked before the handler,
+// so that even a retry isn't sent an older version's 204 for account 1.
+pub check TokenKeeper { pub readonly manager: Manager, pub readonly account_id: Int }
+
+pub data OfAccount { id: Int }
+
+pub TokenKeeper is verbs.Caller<Identity> {
+  checks = ["not account 1's token"]
+
+  fn admit(take by: Manager, given: OfAccount, edit _tx: verbs.NoDatabase) -> TokenKeeper {
+    claim succeeds == (given.id != admin_id)
+    claim if succeeds { result.account_id == given.id }
+
+    if given.id == admin_id {
+      fail error.conflict(
+        "Account 1 only signs in by ADMIN_TOKEN. Change the ADMIN_TOKEN setting instead.",
+        code: "admin_token",
+      )
+    }
+
+    TokenKeeper { manager: by, account_id: given.id }
+  }
+}
 
 data TokenOwner is Row { id: Int, role: Role }
 
@@ -92,6 +116,7 @@ pub fn sign_in(request: http.SignInRequest, admin_token: keys.Key) -> auth.SignI
 
 fn find_token_owner(take hash: [u8; 32]) -> auth.LookupResult<Identity> {
   owner = Accounts.whole().find_by_token<TokenOwner>("token_hash", hash) else return :unknown
+  if owner.id == admin_id { return :unknown }  // An older version issued this token.
   :found(Identity { account_id: owner.id, token_hash: hash }, Int(owner.role))
 }
 

@@ -6,7 +6,7 @@ import server/db { Page, Tx }
 import server/http
 import server/row
 import server/verbs { Verbs }
-import ./access { Identity, Manager, Role }
+import ./access { Identity, Manager, Role, TokenKeeper }
 import ./inputs { Name, Paging }
 
 pub fn add_routes(edit router: http.Router<Identity>) {
@@ -40,15 +40,15 @@ fn list_accounts(manager: Manager, paging: Paging) -> Page<Account> {
 }
 
 // The account's last token stops working.
-fn replace_token(manager: Manager, edit tx: Tx, id: Int) -> http.Response {
-  rows = access.accounts_for(edit tx, manager)
+fn replace_token(keeper: TokenKeeper, edit tx: Tx) -> http.Response {
+  rows = access.accounts_for(edit tx, keeper.manager)
   token = auth.new_token()
-  tx.must_change("update {rows} set token_hash = {token.hash} where id = {id}")
+  tx.must_change("update {rows} set token_hash = {token.hash} where id = {keeper.account_id}")
   http.json_with_token(201, "token", token)
 }
 
 // The account stays, since the entries that it made refer to it.
-fn revoke_token(manager: Manager, edit tx: Tx, id: Int) {
-  rows = access.accounts_for(edit tx, manager)
-  tx.must_change("update {rows} set token_hash = null where id = {id}")
+fn revoke_token(keeper: TokenKeeper, edit tx: Tx) {
+  rows = access.accounts_for(edit tx, keeper.manager)
+  tx.must_change("update {rows} set token_hash = null where id = {keeper.account_id}")
 }

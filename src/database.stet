@@ -170,5 +170,7 @@ pub Migrations is db.Schema {
     db_rules.on_delete("tank_is_kept", "tank", "false").ignorable(),
     db.step("index_period_ends", "create index treatment_by_end on treatment (withheld_until)")
       .ignorable(),
+    // An older build would accept a token that was once issued for account 1.
+    db.step("admin_token_only", "select 1 as admin_token_only").block_rollback(),
   ]
 }
