@@ -4,8 +4,8 @@ import server/scenarios { Reply, TestClient }
 import server/test_db
 import ./access { Role }
 import ./dairy {
-  Farm, causes_of, fake_keys, farm_with_one_of_each, hire, kinds, new_cow, new_tank, strike_out,
-  with_server,
+  Farm, causes_of, fake_keys, farm_with_a_second_manager, farm_with_one_of_each, hire, kinds,
+  new_cow, new_tank, strike_out, with_server,
 }
 
 with scenarios, Keys, KeyChecks = fake_keys()
@@ -196,5 +196,61 @@ test "an entry isn't lost because someone else used its idempotency key" {
     }
 
     expect farm.listed("/milkings") == [3, 2, 1]
+  })
+}
+
+// ## Clocks that are fast
+
+// Sends an entry for cow 1 and tank 1, or a cleanout of tank 2.
+fn Farm.enter(self, kind: Str, at: Moment, is_correction: Bool = false) -> Reply {
+  body = match kind {
+    "treatments" => {
+      dose = json.object().put("cow_id", 1).put("medicine", "Penicillin")
+      dose.put("withhold_hours", 96).put("given_at", at)
+    }
+    "milkings" => json.object().put("cow_id", 1).put("tank_id", 1).put("at", at)
+    "transfers" => json.object().put("from_tank_id", 1).put("to_tank_id", 2).put("at", at)
+    else => json.object().put("tank_id", 2).put("at", at)
+  }
+
+  keeper = @keeper_of(kind)
+  if is_correction { correct(keeper, kind, body) } else { keeper.post("/{kind}", body.finish()) }
+}
+
+test "entries from a fast clock keep their times, and count at once" {
+  with_server(() => {
+    ((farm, _), now) = (farm_with_a_second_manager(), Clock.now())
+    for (kind, field, lead) in [
+      ("treatments", "given_at", 20s),
+      ("milkings", "at", 30s),
+      ("transfers", "at", 40s),
+    ] {
+      expect farm.enter(kind, now + lead).status() == 201
+      listed = farm.milker.get("/{kind}")
+      expect listed.json_at("items.0.{field}") == json.encode(now + lead)
+      expect listed.is_time_near("items.0.recorded_at", 0s)
+    }
+
+    expect farm.milker.get("/cows/1").json_at("withheld_until") == json.encode(now + 20s + 96h)
+    expect farm.enter("cleanouts", now + 50s).status() == 400
+    for tank in 1..=2 {
+      expect causes_of(tank) == [1]
+      expect farm.milker.get("/tanks/{tank}/status").json_at("causes.0.milking_ids") == "[1]"
+    }
+  })
+}
+
+test "an entry may be 60 seconds ahead and no more, and a cleanout may not be ahead at all" {
+  (kind, is_correction) = (each(kinds), each(false, true))
+  with_server(() => {
+    (farm, allowance) = (farm_with_one_of_each(), if kind == "cleanouts" { 0s } else { 60s })
+    for excess in [1us, 1s] {
+      refused = farm.enter(kind, Clock.now() + allowance + excess, is_correction)
+      expect refused.status() == 400 and refused.text_at("code") == "future"
+      expect farm.listed("/{kind}") == [1] and not farm.milker.get("/{kind}/1").contains("void")
+    }
+
+    expect farm.enter(kind, Clock.now() + allowance, is_correction).status() == 201
+    expect farm.milker.get("/{kind}/1").contains("void") == is_correction
   })
 }
