@@ -158,8 +158,9 @@ fn History.any_like(self, event: Event, edit rng: random.Rng) -> Int? {
 fn History.play_at_random(edit self, edit rng: random.Rng, moments: [Moment]) {
   for step in 1..=56 {
     @shift = rng.below(2)
-    at = moments[rng.below(moments.size)]
-    event = @any_event(edit rng, at, moments)
+    when = moments[rng.below(moments.size)]
+    event = @any_event(edit rng, when, moments)
+    at = if event is :cleanout(_) { min(when, Clock.now()) } else { when }
     if step % 7 == 0 {
       @void(rng.below(@standing.size))
     } else if step % 5 == 0 and @any_like(event, edit rng) is some(index) {
@@ -198,6 +199,23 @@ test "the server agrees with a plain replay of entries microseconds or centuries
     // Time frees cows, and never a tank.
     for pause in [1h, day * 40, year * 15, year * 110] {
       move_clock(pause)
+      history.expect_agreement()
+    }
+  })
+}
+
+fn moments_around_now() -> List<Moment> {
+  now = Clock.now()
+  [now - 1h, now - 20s, now, now + 1us, now + 20s, now + 40s, now + 60s]
+}
+
+test "the server agrees with a plain replay of entries from clocks that are fast" (seed: u32) {
+  set_time_limit(5m)
+  with_server(() => {
+    var history = History(cow_count: 2, tank_count: 4), rng = random.new(seed)
+    for _ in 0..2 {
+      history.play_at_random(edit rng, moments_around_now())
+      move_clock(30s)
       history.expect_agreement()
     }
   })

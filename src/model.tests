@@ -51,7 +51,7 @@ pub data CowStatus is Json { id: Int, tag: Text, withheld: Bool, withheld_until:
 pub fn cow_status(entries: [Entry], cow: Int, now: Moment) -> CowStatus {
   var free_at = now
   for entry in entries {
-    if entry.event is :treatment(treated, _, hours) and treated == cow {
+    if entry.event is :treatment(treated, _, hours) and treated == cow and hours > 0 {
       free_at = max(free_at, entry.at + 1h * hours)
     }
   }

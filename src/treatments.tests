@@ -37,6 +37,15 @@ test "a cow is withheld until the last of her overlapping periods ends" {
   })
 }
 
+test "a period of 0 hours withholds nothing, even before the time that it gives" {
+  with_server(() => {
+    (farm, cow) = (open_farm(), new_cow("A12"))
+    wait(hour(682) - 20s - Clock.now())
+    expect farm.treat(cow, at: 682, hours: 0).status() == 201
+    expect farm.milker.get("/cows/{cow}").json_at("withheld") == "false"
+  })
+}
+
 test "a treatment needs a known cow, a past time and a period of up to a century" {
   with_server(() => {
     (farm, cow) = (open_farm(), new_cow("A12"))
