@@ -14,8 +14,6 @@
   A12 and add a new A12, who is free. The register keeps no trace of that.
 - **Should lookalike tags be one cow?** A12, A 12, A012 and A12 with a Cyrillic A are four cows, and
   a treatment of one doesn't withhold the others. A fixed format for tags would rule that out.
-- **Should a treatment be accepted from a clock that's slightly fast?** One that's two seconds ahead
-  gets 400, and withholds nothing until it's sent again. Only an early cleanout could clear a tank.
 
 ## Rules that must always hold
 1. A cow stays withheld until her last period ends. A new treatment never shortens her wait.
@@ -30,6 +28,7 @@
 6. No entry is ever lost or rewritten. A mistaken one stays on record, with who voided it and why.
 7. Once a manager has been told that a token is revoked or replaced, it no longer works, whichever
    account it's for, and nothing more is saved under it.
+8. No cleanout is ever dated ahead of the moment that it was recorded.
 
 ## Other rules
 - A period includes the moment that the medicine is given, and not the moment that it ends. So a
@@ -38,8 +37,7 @@
   milk that enters or leaves at its own moment, and a chain of transfers at one moment carries milk
   all the way.
 - A transfer never clears its source, even if it emptied it. Only a cleanout does.
-- Every entry has to give its time, and one that's ahead of the server's clock gets 400, however
-  little. Otherwise a planned cleanout, or one that was sent late with no time, could clear a tank.
+- Every entry has to give its time. Otherwise a cleanout that was sent late could clear a tank.
 - An entry may be any amount late, back to the year 0 in UTC.
 - Milking a withheld cow, or a transfer out of a blocked tank, is recorded and never refused.
 - An entry that names an unknown cow or tank gets 404, and a transfer from a tank to itself gets 400.

@@ -25,7 +25,8 @@ data Cleanout is Json, Row { id: Id<Cleanouts>, tank_id: Int, at: Moment, trail:
 data NewCleanout is Json { tank_id: Int, at: Moment, corrects: Correction? }
 
 fn record_cleanout(milker: Milker, edit tx: Tx, new: NewCleanout) -> Created<Cleanout> {
-  now = entries.recording_time(new.at)
+  // A cleanout that was only planned would clear a tank, and refusing one only keeps it blocked.
+  now = entries.recording_time(new.at, allowance: 0s)
   tanks.must_exist(edit tx, new.tank_id)
 
   rows = access.cleanouts_for(edit tx, milker)

@@ -67,8 +67,12 @@ fn show_cow(_: Reader, edit tx: Tx, id: Int) -> CowStatus {
   }
 
   cow = find(edit tx, id)
-  ends =
-    tx.all<Moment>("select withheld_until from {access.standing_treatments()} where cow_id = {id}")
+
+  // A period of 0 hours withholds nothing, though a fast clock can put its end ahead of now.
+  ends = tx.all<Moment>("""
+    select withheld_until from {access.standing_treatments()}
+    where cow_id = {id} and withheld_until > given_at
+    """)
   until = withholding.withheld_until(ends, Clock.now())
   CowStatus { id: cow.id, tag: cow.tag, withheld: until is not none, withheld_until: until }
 }

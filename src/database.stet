@@ -172,5 +172,27 @@ pub Migrations is db.Schema {
       .ignorable(),
     // An older build would accept a token that was once issued for account 1.
     db.step("admin_token_only", "select 1 as admin_token_only").block_rollback(),
+    // The stored rows have passed a stricter check, so `not valid` saves reading them again.
+    db.step(
+      "treatment_allows_fast_clock",
+      """
+        alter table treatment drop constraint treatment_check1,
+          add constraint treatment_check1 check (given_at <= recorded_at + interval '60s') not valid
+        """,
+    ),
+    db.step(
+      "milking_allows_fast_clock",
+      """
+        alter table milking drop constraint milking_check,
+          add constraint milking_check check (at <= recorded_at + interval '60s') not valid
+        """,
+    ),
+    db.step(
+      "transfer_allows_fast_clock",
+      """
+        alter table transfer drop constraint transfer_check1,
+          add constraint transfer_check1 check (at <= recorded_at + interval '60s') not valid
+        """,
+    ),
   ]
 }

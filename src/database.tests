@@ -98,11 +98,11 @@ test "an entry can't be voided without who, when and why" {
   })
 }
 
-test "an entry can't be dated after it was recorded" {
+test "no cleanout is dated after it was recorded, and no other entry over a minute after" {
   with_server(() => {
     _ = farm_with_one_of_each()
-    for (recorded_at, is_valid) in [(hour(5), true), (hour(5) - 1us, false)] {
-      (columns, values): (Sql, Sql) = ("recorded_by, recorded_at", "1, {recorded_at}")
+    for lead in [0s, 1us, 60s, 60s + 1us] {
+      (columns, values): (Sql, Sql) = ("recorded_by, recorded_at", "1, {hour(5) - lead}")
       inserts: List<Sql> = [
         """
           insert into treatment (cow_id, medicine, given_at, withheld_until, {columns})
@@ -116,7 +116,8 @@ test "an entry can't be dated after it was recorded" {
         "insert into cleanout (tank_id, at, {columns}) values (1, {hour(5)}, {values})",
       ]
 
-      for insert in inserts {
+      for i, insert in inserts {
+        is_valid = lead <= if kinds[i] == "cleanouts" { 0s } else { 60s }
         refused = refusal(insert)
         expect if is_valid { refused == "" } else { refused.contains(failed_check) }
       }

@@ -23,20 +23,23 @@ pub Trail is row_ids.Searchable { skip void_reason }
 // A time zone's offset can reach back past this, to a time that a reply couldn't give in RFC 3339.
 const year_0 = Moment.from_seconds(-62_167_219_200)
 
-// Returns the time at which an entry is recorded, which is now. Nothing may be recorded ahead of
-// time, or a cleanout that was only planned would clear a tank.
-pub fn recording_time(happened_at: Moment) -> Moment {
-  claim if succeeds { happened_at <= result }
+// How far ahead an entry that can block a tank may be. Refusing one would leave the tank clear.
+pub const fast_clock_allowance = 60s
+
+// Returns the time at which an entry is recorded, which is now. It may be dated up to `allowance`
+// after that.
+pub fn recording_time(happened_at: Moment, allowance: Duration) -> Moment {
+  claim if succeeds { happened_at <= result + allowance }
 
   // The result is the clock's time, and an entry is never refused for being late.
   claim if succeeds { Clock.now returned result }
   claim if fails {
-    happened_at < year_0 or any Clock.now() returned now { now < happened_at }
+    happened_at < year_0 or any Clock.now() returned now { now + allowance < happened_at }
   }
 
   error.check(happened_at >= year_0, "That time is before the year 0.")
   now = Clock.now()
-  if happened_at > now {
+  if happened_at > now + allowance {
     fail error.bad_request("That time is in the future.", code: "future")
   }
 

@@ -244,13 +244,18 @@ test "an entry may be 60 seconds ahead and no more, and a cleanout may not be ah
   (kind, is_correction) = (each(kinds), each(false, true))
   with_server(() => {
     (farm, allowance) = (farm_with_one_of_each(), if kind == "cleanouts" { 0s } else { 60s })
-    for excess in [1us, 1s] {
-      refused = farm.enter(kind, Clock.now() + allowance + excess, is_correction)
-      expect refused.status() == 400 and refused.text_at("code") == "future"
-      expect farm.listed("/{kind}") == [1] and not farm.milker.get("/{kind}/1").contains("void")
-    }
+    refused = farm.enter(kind, Clock.now() + allowance + 1s, is_correction)
+    expect refused.status() == 400 and refused.text_at("code") == "future"
+    expect farm.listed("/{kind}") == [1] and not farm.milker.get("/{kind}/1").contains("void")
 
     expect farm.enter(kind, Clock.now() + allowance, is_correction).status() == 201
     expect farm.milker.get("/{kind}/1").contains("void") == is_correction
   })
+}
+
+// A request takes some milliseconds to arrive, so this calls the check itself.
+test "the allowance is exact to the microsecond" {
+  (now, allowance) = (Clock.now(), each(0s, fast_clock_allowance))
+  expect recording_time(now + allowance, allowance) == now
+  expect recording_time(now + allowance + 1us, allowance) fails _
 }

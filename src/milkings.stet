@@ -33,7 +33,7 @@ data Milking is Json, Row {
 data NewMilking is Json { cow_id: Int, tank_id: Int, at: Moment, corrects: Correction? }
 
 fn record_milking(milker: Milker, edit tx: Tx, new: NewMilking) -> Created<Milking> {
-  now = entries.recording_time(new.at)
+  now = entries.recording_time(new.at, entries.fast_clock_allowance)
   cows.must_exist(edit tx, new.cow_id)
   tanks.must_exist(edit tx, new.tank_id)
 

@@ -5,7 +5,7 @@ import ./dairy { fake_keys, hire, new_cow, new_tank, open_farm, with_server }
 
 with scenarios, Keys, KeyChecks = fake_keys()
 
-test "a milking needs a known cow, a known tank and a past time" {
+test "a milking needs a known cow, a known tank and a time that isn't far ahead" {
   with_server(() => {
     (farm, cow, tank) = (open_farm(), new_cow("A12"), new_tank("North"))
     expect farm.milk(99, tank, at: 0).text_at("error") == "There's no such cow."

@@ -33,7 +33,7 @@ data NewTransfer is Json { from_tank_id: Int, to_tank_id: Int, at: Moment, corre
 
 fn record_transfer(milker: Milker, edit tx: Tx, new: NewTransfer) -> Created<Transfer> {
   error.check(new.from_tank_id != new.to_tank_id, "A transfer needs two different tanks.")
-  now = entries.recording_time(new.at)
+  now = entries.recording_time(new.at, entries.fast_clock_allowance)
   tanks.must_exist(edit tx, new.from_tank_id)
   tanks.must_exist(edit tx, new.to_tank_id)
 

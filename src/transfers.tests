@@ -5,7 +5,7 @@ import ./dairy { fake_keys, hire, new_tank, open_farm, with_server }
 
 with scenarios, Keys, KeyChecks = fake_keys()
 
-test "a transfer needs two different tanks and a past time" {
+test "a transfer needs two different tanks and a time that isn't far ahead" {
   with_server(() => {
     (farm, north, south) = (open_farm(), new_tank("North"), new_tank("South"))
     expect farm.pump(99, south, at: 0).status() == 404

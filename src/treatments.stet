@@ -50,7 +50,7 @@ fn record_treatment(vet: Veterinarian, edit tx: Tx, new: NewTreatment) -> Create
     }
   }
 
-  now = entries.recording_time(new.given_at)
+  now = entries.recording_time(new.given_at, entries.fast_clock_allowance)
   cows.must_exist(edit tx, new.cow_id)
 
   rows = access.treatments_for(edit tx, vet)

@@ -46,7 +46,7 @@ test "a period of 0 hours withholds nothing, even before the time that it gives"
   })
 }
 
-test "a treatment needs a known cow, a past time and a period of up to a century" {
+test "a treatment needs a known cow, a time that isn't far ahead and a period of up to a century" {
   with_server(() => {
     (farm, cow) = (open_farm(), new_cow("A12"))
     expect farm.treat(99, at: 0, hours: 1).status() == 404

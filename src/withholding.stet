@@ -4,7 +4,8 @@
 // A century, which is how a veterinarian withholds a cow for life.
 pub type Hours = Int where 0 <= it <= 876_600
 
-// A treatment is in the past. Some limit is needed, since a sum stops at the end of Moment's range.
+// No treatment is this far ahead. A limit is needed, since a sum stops at the end of Moment's
+// range.
 const year_10000 = Moment.from_seconds(253_402_300_800)
 
 pub fn period_end(given_at: Moment, hours: Hours) -> Moment {
