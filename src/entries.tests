@@ -253,6 +253,19 @@ test "an entry may be 60 seconds ahead and no more, and a cleanout may not be ah
   })
 }
 
+test "cleaning a tank doesn't clear one that its milk has already gone to, by a fast clock" {
+  with_server(() => {
+    (farm, _) = farm_with_a_second_manager()
+    _ = (farm.treat(1, at: 0, hours: 24), farm.milk(1, 1, at: 1))
+    expect farm.enter("transfers", Clock.now() + 40s).status() == 201
+    expect causes_of(2) == [1]
+
+    cleanout = json.object().put("tank_id", 1).put("at", Clock.now())
+    expect farm.milker.post("/cleanouts", cleanout.finish()).status() == 201
+    expect causes_of(1).is_empty() and causes_of(2) == [1]
+  })
+}
+
 // A request takes some milliseconds to arrive, so this calls the check itself.
 test "the allowance is exact to the microsecond" {
   (now, allowance) = (Clock.now(), each(0s, fast_clock_allowance))
