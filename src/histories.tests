@@ -351,15 +351,28 @@ fn wait_shown(cow: Int) -> Moment {
 
 test "no new entry shortens a cow's wait, and none but its own cleanout clears a tank" (seed: u32) {
   set_time_limit(5m)
+  has_fast_clocks = each(false, true)
   with_server(() => {
     var history = History(cow_count: 1, tank_count: 3), rng = random.new(seed)
     var wait = wait_shown(1), residues = List.filled(4, Set<Residue>())
-    moments = List.filled_by(8, i => hour(681 - i))
+    moments = if has_fast_clocks {
+      moments_around_now()
+    } else {
+      List.filled_by(8, i => hour(681 - i))
+    }
+
+    // Without this, few of the histories that last only a minute would block a tank.
+    if has_fast_clocks {
+      history.record(:treatment(1, "Penicillin", 1), hour(680))
+      history.record(:milking(1, 1), hour(680))
+    }
+
     for _ in 0..24 {
       // A late cleanout can rightly show that milk never went downstream, so these are prompt.
       when = moments[rng.below(moments.size)]
       event = history.any_event(edit rng, when, moments)
-      history.record(event, if event is :cleanout(_) { hour(681) } else { when })
+      prompt = if has_fast_clocks { Clock.now() } else { hour(681) }
+      history.record(event, if event is :cleanout(_) { prompt } else { when })
 
       expect wait_shown(1) >= wait
       wait = wait_shown(1)
