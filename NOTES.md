@@ -36,6 +36,8 @@
 - Entries with the same time are taken in the order that blocks the most. A cleanout doesn't remove
   milk that enters or leaves at its own moment, and a chain of transfers at one moment carries milk
   all the way.
+- A cleanout never stops a transfer that was already on record when it was done, even if a fast
+  clock dated the transfer later.
 - A transfer never clears its source, even if it emptied it. Only a cleanout does.
 - Every entry has to give its time. Otherwise a cleanout that was sent late could clear a tank.
 - An entry may be any amount late, back to the year 0 in UTC.

@@ -47,7 +47,8 @@ fn show_status(_: Reader, edit tx: Tx, id: Int) -> Status {
 // ends.
 //
 // Entries at the same moment could have happened in any order, so this assumes the worst: a
-// cleanout doesn't remove milk that enters or leaves at its own moment.
+// cleanout doesn't remove milk that enters or leaves at its own moment. Nor does it stop a transfer
+// that was already on record, though a fast clock may have dated that later.
 //
 // Few milkings are withheld, so it then starts from the treatments that weren't over by the first
 // milking in any span, and keeps those of their milkings that fall in one. `offset 0` makes
@@ -73,7 +74,8 @@ fn find_causes(edit tx: Tx, tank_id: Int) -> List<Cause> {
         from {access.standing_transfers()}
         cross join lateral (
           select max(cleanout.at) as at from {access.standing_cleanouts()}
-          where cleanout.tank_id = transfer.from_tank_id and cleanout.at < transfer.at
+          where cleanout.tank_id = transfer.from_tank_id
+            and cleanout.at < least(transfer.at, transfer.recorded_at)
         ) cleaned
         where transfer.to_tank_id = span.tank_id and transfer.at = span.until
         union all (

@@ -59,7 +59,8 @@ fn History.keeper_of(self, event: Event) -> Keeper {
 fn History.send(edit self, event: Event, at: Moment, take body: json.Writer) {
   keeper = @keeper_of(event)
   created = keeper.client.post(path_of(event), body.finish())
-  entry = Entry { id: id_of(created), at, event }
+  recorded_at = json.decode<Moment>(created.json_at("recorded_at"))
+  entry = Entry { id: id_of(created), at, recorded_at, event }
   record = model.record_of(entry, keeper.id)
   expect json.decode<Record>(created.body) == record
   expect created.is_time_near("recorded_at", 0s)

@@ -8,7 +8,7 @@ pub type Event =
   | transfer(from: Int, to: Int)
   | cleanout(tank: Int)
 
-pub data Entry { id: Int, at: Moment, event: Event }
+pub data Entry { id: Int, at: Moment, recorded_at: Moment, event: Event }
 
 pub fn tag_of(cow: Int) -> Text { "Cow {cow}" }
 
@@ -82,8 +82,16 @@ fn residues_in_milk(entries: [Entry], milking: Entry, cow: Int) -> List<Residue>
 
 pub fn replay(entries: [Entry], tank_count: Int) -> Contents {
   var held = empty_tanks(tank_count)
+  var in_pipe = Map<Int, Set<Residue>>()  // by the id of a transfer whose time is still to come
   for moment in Set.of(entries.map(entry => entry.at)).keys().sorted() {
     now = entries.filter(entry => entry.at == moment)
+
+    // A transfer that's on record may have taken its milk at any moment since.
+    for entry in entries {
+      if entry.event is :transfer(from, _) and entry.recorded_at <= moment < entry.at {
+        in_pipe.get_or_insert(entry.id, Set()).add_all(held[from])
+      }
+    }
 
     // Nobody knows the order within a moment, so milk goes as far as any order could take it.
     var arrived = empty_tanks(tank_count)
@@ -91,7 +99,10 @@ pub fn replay(entries: [Entry], tank_count: Int) -> Contents {
       for entry in now {
         match entry.event {
           :milking(cow, tank) => arrived[tank].extend(residues_in_milk(entries, entry, cow))
-          :transfer(from, to) => arrived[to].add_all(held[from].union(arrived[from]))
+          :transfer(from, to) => {
+            arrived[to].add_all(held[from].union(arrived[from]))
+            if in_pipe.get(entry.id) is some(taken) { arrived[to].add_all(taken) }
+          }
           :treatment(_, _, _) | :cleanout(_) => {}
         }
       }
