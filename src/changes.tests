@@ -1,6 +1,9 @@
 import json { Json }
 import keys
-import server/scenarios { TestClient, anonymous, kill, start }
+import random
+import tasks
+import server/scenarios { TestClient, anonymous, kill, start, wait }
+import server/test_db
 import ./dairy { admin, fake_keys, farm_with_a_second_manager, with_server, with_token }
 
 with scenarios, Keys, KeyChecks = fake_keys()
@@ -90,5 +93,131 @@ test "a withheld cow's old tag stays on record, and the record outlasts a restar
     }
 
     expect pages == [copy items[..2], copy items[2..4], copy items[4..]]
+  })
+}
+
+// ## Any changes at all
+
+data Attempt { method: Str, path: Text, body: Text = "", item: Item }
+
+// Some of the ids are unknown, and some of the names are taken or blank.
+fn any_attempt(edit rng: random.Rng, by: Int, account_count: Int) -> Attempt {
+  (account, id) = (1 + rng.below(account_count + 1), 1 + rng.below(3))
+  name = ["A12", " a12 ", "B7", "Silo", "Zoë \"2\"", " "][rng.below(6)]
+  (token, body) = ("/accounts/{account}/token", json.object())
+  (method, path, sent, kind, subject_id): (Str, Text, json.Writer, Str, Int) = match rng.below(5) {
+    0 => {
+      new = body.put("name", name).put("role", "manager")
+      ("POST", "/accounts", new, "account_added", account_count + 1)
+    }
+    1 => ("POST", token, body, "token_replaced", account)
+    2 => ("DELETE", token, body, "token_revoked", account)
+    3 => ("PUT", "/cows/{id}", body.put("tag", name), "cow_renamed", id)
+    else => ("PUT", "/tanks/{id}", body.put("name", name), "tank_renamed", id)
+  }
+
+  Attempt { method, path, body: sent.finish(), item: Item { by, kind, subject_id } }
+}
+
+// Returns the tag or the name that's stored for a rename's subject.
+fn stored_name(item: Item) -> Text? {
+  rows = test_db.rows("""
+    select tag from cow where id = {item.subject_id} and {item.kind} = 'cow_renamed'
+    union all select name from tank where id = {item.subject_id} and {item.kind} = 'tank_renamed'
+    """)
+  (try rows.first())[0]
+}
+
+fn stored_subjects() -> List<List<Text?>> {
+  test_db.rows("""
+    select account::text from account
+    union all select cow::text from cow union all select tank::text from tank order by 1
+    """)
+}
+
+test "each change that's carried out adds one true item, and nothing else adds any" (seed: u32) {
+  set_time_limit(5m)
+  with_server(() => {
+    ((farm, manager), _) = (farm_with_a_second_manager(), dairy.new_cow("B7"))
+    var rng = random.new(seed), items = first_three_accounts()
+    var clients: List<TestClient> = [admin(), farm.vet, farm.milker, manager]
+    for step in 0..20 {
+      by = 1 + rng.below(clients.size)
+      attempt = any_attempt(edit rng, by, clients.size)
+      (before, from) = (stored_subjects(), stored_name(attempt.item))
+      client = clients[by - 1].with_header("idempotency-key", "{step}")
+      reply = client.call(attempt.method, attempt.path, attempt.body)
+      if reply.status() >= 400 {
+        expect reply.status() < 500 and stored_subjects() == before
+      } else {
+        items.insert(0, Item { ..copy attempt.item, from, to: stored_name(attempt.item) })
+        expect admin().get("/changes").is_time_near("items.0.at", 0s)
+        if attempt.method == "POST" {
+          (id, holder) = (attempt.item.subject_id, with_token("holder", reply.text_at("token")))
+          if id > clients.size { clients.push(holder) } else { clients[id - 1] = holder }
+        }
+      }
+
+      // A retry is sent its earlier answer, except that a token is replaced again.
+      if attempt.item.kind != "token_replaced" {
+        _ = client.call(attempt.method, attempt.path, attempt.body)
+      }
+
+      expect listed().items == items
+      wait(1m)
+    }
+  })
+}
+
+test "a manager who ends their own token is on record, as is one who changes nothing" {
+  with_server(() => {
+    (_, first) = farm_with_a_second_manager()
+    second = with_token("max", first.post("/accounts/4/token", "").text_at("token"))
+    expect rename_cow(second, 1, "A12") == 200
+    for client in [second, admin()] { expect client.delete("/accounts/4/token").status() == 204 }
+    expect listed().items[..4] == [
+      Item { by: 1, kind: "token_revoked", subject_id: 4 },
+      Item { by: 4, kind: "token_revoked", subject_id: 4 },
+      Item { by: 4, kind: "cow_renamed", subject_id: 1, from: "A12", to: "A12" },
+      Item { by: 4, kind: "token_replaced", subject_id: 4 },
+    ]
+  })
+}
+
+// Expects the renames to lead, one by one, from the first name to the stored one. Returns them.
+fn unbroken_renames(first_name: Str) -> List<Item> {
+  renames = listed().items.filter(item => item.to is not none).reversed()
+  var name: Text? = first_name
+  for rename in renames {
+    expect rename.from == name
+    name = rename.to
+  }
+
+  if renames.last() is some(last) { expect stored_name(last) == name }
+  renames
+}
+
+test "when renames race, each one's old name is the last one's new name" {
+  set_time_limit(5m)
+  (path, field, first_name) = each(("/cows/1", "tag", "A12"), ("/tanks/1", "name", "Parlor"))
+  with_server(() => {
+    // One account's writes take turns, so a race needs several.
+    managers = [farm_with_a_second_manager().1, dairy.hire("ann", :manager), admin()]
+    statuses = simulate(only: [], () => tasks.map_index(3, i => {
+      managers[i].put(path, json.object().put(field, "Name {i}").finish()).status()
+    }))
+
+    expect statuses == [200, 200, 200] and unbroken_renames(first_name).size == 3
+  })
+}
+
+test "whatever fails, a change is saved with its record or not at all, and a retry makes it once" {
+  set_time_limit(5m)
+  with_server(() => {
+    manager = farm_with_a_second_manager().1.with_header("idempotency-key", "k")
+    _ = simulate(() => manager.put("/cows/1", `{"tag":"Z99"}`))
+    is_renamed = admin().get("/cows/1").text_at("tag") == "Z99"
+    expect unbroken_renames("A12").size == if is_renamed { 1 } else { 0 }
+    expect rename_cow(manager, 1, "Z99") == 200 and unbroken_renames("A12").size == 1
   })
 }
