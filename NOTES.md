@@ -6,12 +6,6 @@
   since been emptied and cleaned is clear, and nobody is told about the load that it sent out.
 - **Should it take two people to lift a block?** Today one milker can void a milking or a transfer,
   and one veterinarian a treatment. The register keeps who did it, when and why.
-- **Should a manager be able to act as a veterinarian or a milker?** Whoever replaces a token is
-  shown the new one. So a manager can void a treatment with it, and the register then names the
-  veterinarian. Only the server's log shows the replacement. The alternative is to record each one,
-  or to let only an account's holder replace its token.
-- **Should a renamed cow or tank keep its old name on record?** Today a manager can rename a withheld
-  A12 and add a new A12, who is free. The register keeps no trace of that.
 - **Should lookalike tags be one cow?** A12, A 12, A012 and A12 with a Cyrillic A are four cows, and
   a treatment of one doesn't withhold the others. A fixed format for tags would rule that out.
 
@@ -29,6 +23,8 @@
 7. Once a manager has been told that a token is revoked or replaced, it no longer works, whichever
    account it's for, and nothing more is saved under it.
 8. No cleanout is ever dated ahead of the moment that it was recorded.
+9. No account is added, no token is replaced or revoked, and no cow or tank is renamed, without a
+   record of who did it and when. That record is never altered or lost, and shows nothing of a token.
 
 ## Other rules
 - A period includes the moment that the medicine is given, and not the moment that it ends. So a
@@ -53,3 +49,5 @@
 - Accounts, cows and tanks are never deleted, and an account's name and role never change.
 - Ending a token waits for a write that it's making. A read that has begun may still be answered.
 - A token that an older version issued for account 1 gets 401.
+- A rename to the same name is on record like any other, and so is revoking a revoked token.
+- Replacing a token ignores `Idempotency-Key`, so each retry replaces it again, and is on record.

@@ -200,6 +200,14 @@ pub fn tanks_to_rename(edit tx: Tx, manager: Manager) -> Editable<Tanks> {
   Tanks.rows()
 }
 
+pub type Changes {}
+Changes is tables.Shared { name = "change" }
+
+pub fn changes(_manager: Manager) -> sql.Rows<Changes> { Changes.rows().read_only() }
+
+// The change that's being recorded has held the token already, and may have just ended it.
+pub fn changes_for(_manager: Manager) -> Editable<Changes> { Changes.rows() }
+
 // ## Entries
 // A standing entry is one that hasn't been voided. Only those may decide anything.
 

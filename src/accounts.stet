@@ -1,4 +1,5 @@
 // Managers add accounts, and hand out their tokens.
+import error
 import json { Json }
 import sql { Row }
 import server/auth
@@ -7,6 +8,7 @@ import server/http
 import server/row
 import server/verbs { Verbs }
 import ./access { Identity, Manager, Role, TokenKeeper }
+import ./changes
 import ./inputs { Name, Paging }
 
 pub fn add_routes(edit router: http.Router<Identity>) {
@@ -30,6 +32,7 @@ fn add_account(manager: Manager, edit tx: Tx, new: NewAccount) -> http.Response 
     returning id
     """))
 
+  changes.record(edit tx, manager, :account_added, id)
   http.json(201, json.object().put("id", id).finish()).with_token("token", token)
 }
 
@@ -43,12 +46,24 @@ fn list_accounts(manager: Manager, paging: Paging) -> Page<Account> {
 fn replace_token(keeper: TokenKeeper, edit tx: Tx) -> http.Response {
   rows = access.accounts_for(edit tx, keeper.manager)
   token = auth.new_token()
-  tx.must_change("update {rows} set token_hash = {token.hash} where id = {keeper.account_id}")
+  id = error.found(
+    tx.execute_one<Int>(
+      "update {rows} set token_hash = {token.hash} where id = {keeper.account_id} returning id"
+    )
+  )
+
+  changes.record(edit tx, keeper.manager, :token_replaced, id)
   http.json_with_token(201, "token", token)
 }
 
 // The account stays, since the entries that it made refer to it.
 fn revoke_token(keeper: TokenKeeper, edit tx: Tx) {
   rows = access.accounts_for(edit tx, keeper.manager)
-  tx.must_change("update {rows} set token_hash = null where id = {keeper.account_id}")
+  id = error.found(
+    tx.execute_one<Int>(
+      "update {rows} set token_hash = null where id = {keeper.account_id} returning id"
+    )
+  )
+
+  changes.record(edit tx, keeper.manager, :token_revoked, id)
 }

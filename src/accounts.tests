@@ -96,6 +96,7 @@ fn old_token(id: Int) -> TestClient { with_token("account {id}", "old token {id}
 test "a token that an older version issued for account 1 signs nobody in" {
   with_upgraded_server(() => {
     expect old_token(2).get("/cows").status() == 200
+    expect old_token(3).get("/changes").json_at("items") == "[]"
     expect old_token(3).post("/cows", `{"tag":"A12"}`).status() == 201
     expect admin().post("/cows", `{"tag":"B7"}`).status() == 201
 

@@ -6,9 +6,11 @@ import sql { Row }
 import unicode
 import server/db { Page, Tx }
 import server/http { Created }
+import server/row
 import server/row_ids { Id }
 import server/verbs { Verbs }
 import ./access { Cows, Identity, Manager, Reader, Worker }
+import ./changes
 import ./inputs { Label, Name, Paging }
 import ./withholding
 
@@ -35,10 +37,14 @@ fn add_cow(worker: Worker, edit tx: Tx, new: NewCow) -> Created<Cow> {
 // If another cow has the tag, the unique key makes the reply a 409.
 fn correct_tag(manager: Manager, edit tx: Tx, id: Int, new: NewCow) -> Cow {
   rows = access.cows_to_rename(edit tx, manager)
-  error.found(tx.execute_one<Cow>("""
+  before = error.found(tx.find_for_update<Cow>(rows, id))
+  after = row.required(tx.execute_one<Cow>("""
     update {rows} set tag = {new.tag}, tag_key = {unicode.name_key(new.tag)}
     where id = {id} returning id, tag
     """))
+
+  changes.record(edit tx, manager, :cow_renamed, id, before.tag, after.tag)
+  after
 }
 
 data Filter is http.Query { tag: Name? = none }

@@ -194,5 +194,20 @@ pub Migrations is db.Schema {
           add constraint transfer_check1 check (at <= recorded_at + interval '60s') not valid
         """,
     ),
+    db.step(
+      "create_change",
+      """
+        create table change (
+          id bigserial primary key,
+          at timestamptz not null,
+          made_by bigint not null references account,
+          kind text not null,
+          subject_id bigint not null,
+          old_name text,
+          new_name text)
+        """,
+    ),
+    db_rules.on_update("change_is_final", "change", "false"),
+    db_rules.on_delete("change_is_kept", "change", "false"),
   ]
 }

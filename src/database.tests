@@ -125,12 +125,15 @@ test "no cleanout is dated after it was recorded, and no other entry over a minu
   })
 }
 
-// No entry refers to these rows, so it isn't a foreign key that protects them.
+// Nothing refers to each table's last row, so it isn't a foreign key that protects it.
 test "no account, cow or tank is deleted, and only an account's token changes" {
   with_server(() => {
     _ = (dairy.hire("milo", :milker), dairy.new_cow("A12"), dairy.new_tank("North"))
     names: List<Sql> = ["account", "cow", "tank"]
-    for name in names { expect refusal("delete from {name}").contains("_is_kept") }
+    for name in names {
+      last: Sql = "(select max(id) from {name})"
+      expect refusal("delete from {name} where id = {last}").contains("_is_kept")
+    }
 
     changes: List<Sql> = ["id = 9", "name = 'mia'", "role = 'veterinarian'"]
     for change in changes {
@@ -138,5 +141,14 @@ test "no account, cow or tank is deleted, and only an account's token changes" {
     }
 
     expect refusal("update account set token_hash = null where id = 2") == ""
+  })
+}
+
+test "the database refuses to alter or lose the record of a change" {
+  with_server(() => {
+    _ = dairy.hire("milo", :milker)
+    expect refusal("update change set made_by = 2").contains("change_is_final")
+    expect refusal("delete from change").contains("change_is_kept")
+    expect refusal("truncate change").contains(stopped_truncate)
   })
 }

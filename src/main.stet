@@ -11,6 +11,7 @@ import server/http
 import ./access { Identity, Role }
 import ./accounts
 import ./blocking
+import ./changes
 import ./cleanouts
 import ./cows
 import ./database
@@ -64,6 +65,7 @@ claim never uses Db.write except [
 
 fn add_routes(edit router: http.Router<Identity>) {
   accounts.add_routes(edit router)
+  changes.add_routes(edit router)
   cows.add_routes(edit router)
   tanks.add_routes(edit router)
   treatments.add_routes(edit router)

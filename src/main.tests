@@ -3,6 +3,7 @@ import json
 import keys
 import tasks
 import server/access_test { Customer }
+import server/db
 import server/request_search
 import server/scenarios { anonymous, kill, start }
 import server/test_db
@@ -68,6 +69,7 @@ fn set_up_staff(name: Str) -> Customer {
       ([manager, farm.vet, collector], "select * from transfer"),
       ([manager, farm.vet, collector], "select * from cleanout"),
       ([farm.vet, farm.milker, collector], "select account::text from account"),
+      ([farm.vet, farm.milker, collector], "select * from change"),
     ],
     refused: [(collector, "POST PUT DELETE /*")],
   }
@@ -101,15 +103,40 @@ test "someone who isn't signed in can't tell that a tank is blocked" {
   })
 }
 
-test "no reply to anyone else depends on an account's token" {
+test "no reply to anyone but a manager shows that someone else's token was replaced" {
   set_time_limit(5m)
   two_worlds.run(with_server, worlds => {
     farm = dairy.farm_with_one_of_each()
-    others = [hire("max", :manager), farm.milker, hire("cleo", :collector), anonymous()]
+    others = [farm.milker, hire("cleo", :collector), anonymous()]
     _ = worlds.secretly(
       owner: farm.vet,
       outsiders: others,
       () => admin().post("/accounts/2/token", ""),
+    )
+  })
+}
+
+// Adds the record of a replacement, and leaves the token as it is.
+fn feign_replacement(at: Moment) {
+  with db.Pool = db.new_pool(), db.Db = test_db.of_scene() {
+    db.transaction(tx => tx.execute(db.unchecked("""
+      insert into change (at, made_by, kind, subject_id) values ({at}, 1, 'token_replaced', 2)
+      """)))
+  }
+}
+
+test "a manager learns that a token was replaced, and nothing of the token" {
+  set_time_limit(5m)
+  two_worlds.run(with_server, worlds => {
+    farm = dairy.farm_with_one_of_each()
+    _ = worlds.secretly_either(
+      owner: farm.vet,
+      outsiders: [hire("max", :manager)],
+      () => admin().post("/accounts/2/token", ""),
+      () => {
+        feign_replacement(Clock.now())
+        admin().get("/changes")
+      },
     )
   })
 }

@@ -5,9 +5,11 @@ import sql { Row }
 import unicode
 import server/db { Page, Tx }
 import server/http { Created }
+import server/row
 import server/row_ids { Id }
 import server/verbs { Verbs }
 import ./access { Identity, Manager, Reader, Tanks, Worker }
+import ./changes
 import ./inputs { Label, Paging }
 
 pub fn add_routes(edit router: http.Router<Identity>) {
@@ -32,10 +34,14 @@ fn add_tank(worker: Worker, edit tx: Tx, new: NewTank) -> Created<Tank> {
 // If another tank has the name, the unique key makes the reply a 409.
 fn correct_name(manager: Manager, edit tx: Tx, id: Int, new: NewTank) -> Tank {
   rows = access.tanks_to_rename(edit tx, manager)
-  error.found(tx.execute_one<Tank>("""
+  before = error.found(tx.find_for_update<Tank>(rows, id))
+  after = row.required(tx.execute_one<Tank>("""
     update {rows} set name = {new.name}, name_key = {unicode.name_key(new.name)}
     where id = {id} returning id, name
     """))
+
+  changes.record(edit tx, manager, :tank_renamed, id, before.name, after.name)
+  after
 }
 
 fn list_tanks(_: Reader, paging: Paging) -> Page<Tank> {
