@@ -204,10 +204,52 @@ pub Migrations is db.Schema {
           kind text not null,
           subject_id bigint not null,
           old_name text,
-          new_name text)
+          new_name text);
+        create index change_by_subject on change (subject_id)
         """,
     ),
     db_rules.on_update("change_is_final", "change", "false"),
     db_rules.on_delete("change_is_kept", "change", "false"),
+    // A change needs a record from its own transaction, so that an earlier one can't stand for it.
+    // A row's xmin is the transaction that wrote it. A savepoint has its own.
+    db_rules.on_insert(
+      "new_account_is_recorded",
+      "account",
+      """
+        exists (select 1 from change join account on account.id = change.subject_id
+          where account.id = new.id and change.xmin = account.xmin
+            and change.kind = 'account_added')
+        """,
+    ),
+    db_rules.on_update(
+      "token_change_is_recorded",
+      "account",
+      """
+        exists (select 1 from change join account on account.id = change.subject_id
+          where account.id = new.id and change.xmin = account.xmin
+            and change.kind =
+              case when new.token_hash is null then 'token_revoked' else 'token_replaced' end)
+        """,
+    ),
+    db_rules.on_update(
+      "cow_rename_is_recorded",
+      "cow",
+      """
+        exists (select 1 from change join cow on cow.id = change.subject_id
+          where cow.id = new.id and change.xmin = cow.xmin
+            and change.kind = 'cow_renamed'
+            and change.old_name = old.tag and change.new_name = new.tag)
+        """,
+    ),
+    db_rules.on_update(
+      "tank_rename_is_recorded",
+      "tank",
+      """
+        exists (select 1 from change join tank on tank.id = change.subject_id
+          where tank.id = new.id and change.xmin = tank.xmin
+            and change.kind = 'tank_renamed'
+            and change.old_name = old.name and change.new_name = new.name)
+        """,
+    ),
   ]
 }

@@ -125,6 +125,16 @@ test "no cleanout is dated after it was recorded, and no other entry over a minu
   })
 }
 
+// Takes a record's kind, subject, old name and new name.
+fn with_record(values: Sql, statement: Sql) -> Sql {
+  """
+    with recorded as (
+      insert into change (at, made_by, kind, subject_id, old_name, new_name)
+      values (now(), 1, {values}))
+    {statement}
+    """
+}
+
 // Nothing refers to each table's last row, so it isn't a foreign key that protects it.
 test "no account, cow or tank is deleted, and only an account's token changes" {
   with_server(() => {
@@ -140,7 +150,8 @@ test "no account, cow or tank is deleted, and only an account's token changes" {
       expect refusal("update account set {change} where id = 2").contains("only_changes_token")
     }
 
-    expect refusal("update account set token_hash = null where id = 2") == ""
+    revocation: Sql = "update account set token_hash = null where id = 2"
+    expect refusal(with_record("'token_revoked', 2, null, null", revocation)) == ""
   })
 }
 
@@ -150,5 +161,59 @@ test "the database refuses to alter or lose the record of a change" {
     expect refusal("update change set made_by = 2").contains("change_is_final")
     expect refusal("delete from change").contains("change_is_kept")
     expect refusal("truncate change").contains(stopped_truncate)
+  })
+}
+
+// Has each change, its true record, and some records that are wrong in one way.
+const recorded_changes: List<(Sql, Sql, List<Sql>)> = [
+  (
+    "insert into account (id, name, role) values (3, 'mia', 'milker')",
+    "'account_added', 3, null, null",
+    ["'account_added', 2, null, null", "'token_replaced', 3, null, null"],
+  ),
+  (
+    "update account set token_hash = 'x' where id = 2",
+    "'token_replaced', 2, null, null",
+    ["'token_replaced', 1, null, null", "'token_revoked', 2, null, null"],
+  ),
+  (
+    "update account set token_hash = null where id = 2",
+    "'token_revoked', 2, null, null",
+    ["'token_revoked', 1, null, null", "'token_replaced', 2, null, null"],
+  ),
+  (
+    "update cow set tag = 'B'",
+    "'cow_renamed', 1, 'A', 'B'",
+    [
+      "'cow_renamed', 2, 'A', 'B'",
+      "'tank_renamed', 1, 'A', 'B'",
+      "'cow_renamed', 1, 'C', 'B'",
+      "'cow_renamed', 1, 'A', 'C'",
+    ],
+  ),
+  (
+    "update tank set name = 'B'",
+    "'tank_renamed', 1, 'A', 'B'",
+    [
+      "'tank_renamed', 2, 'A', 'B'",
+      "'cow_renamed', 1, 'A', 'B'",
+      "'tank_renamed', 1, 'C', 'B'",
+      "'tank_renamed', 1, 'A', 'C'",
+    ],
+  ),
+]
+
+test "the database refuses a change unless its true record is saved with it" {
+  with_server(() => {
+    _ = (dairy.hire("milo", :milker), dairy.new_cow("A"), dairy.new_tank("A"))
+    for (change, record, wrong_records) in recorded_changes {
+      expect refusal(with_record(record, "select 1")) == ""  // This one is saved too early.
+      expect refusal(change).contains("_is_recorded")
+      for wrong in wrong_records {
+        expect refusal(with_record(wrong, change)).contains("_is_recorded")
+      }
+
+      expect refusal(with_record(record, change)) == ""
+    }
   })
 }
