@@ -1,13 +1,11 @@
 # Notes
 
 ## Open questions
-- **What about milk that has already left?** A late treatment blocks the tanks that still hold its
-  milk or haven't been cleaned since. The spec has no collections or recalls, so a tank that has
-  since been emptied and cleaned is clear, and nobody is told about the load that it sent out.
-- **Should it take two people to lift a block?** Today one milker can void a milking or a transfer,
-  and one veterinarian a treatment. The register keeps who did it, when and why.
-- **Should lookalike tags be one cow?** A12, A 12, A012 and A12 with a Cyrillic A are four cows, and
-  a treatment of one doesn't withhold the others. A fixed format for tags would rule that out.
+- **Should the register allow for two clocks that disagree?** It orders entries by the times that
+  were sent. So if a milking is dated 30 seconds ahead, and a true clock dates a transfer from that
+  tank 10 seconds later, the transfer seems to come first, and its destination stays clear. The same
+  goes for a milking just after a treatment, and for two transfers. Taking entries within a minute
+  in the order that blocks the most would catch those, but would also block some clean tanks.
 
 ## Rules that must always hold
 1. A cow stays withheld until her last period ends. A new treatment never shortens her wait.
@@ -39,8 +37,8 @@
 - An entry may be any amount late, back to the year 0 in UTC.
 - Milking a withheld cow, or a transfer out of a blocked tank, is recorded and never refused.
 - An entry that names an unknown cow or tank gets 404, and a transfer from a tank to itself gets 400.
-- Any veterinarian may void any treatment, and any milker any of the other entries. A manager's own
-  token can't.
+- Any veterinarian may void any treatment, and any milker any of the other entries. One person is
+  enough, and a manager's own token can't.
 - Voiding can't be undone, and a second try gets 409. Record the entry again instead.
 - Voiding or correcting a treatment is the only way to shorten a cow's wait.
 - Cows' tags, and tanks' names, are unique regardless of case and of spaces at either end. A new
@@ -51,3 +49,4 @@
 - A token that an older version issued for account 1 gets 401.
 - A rename to the same name is on record like any other, and so is revoking a revoked token.
 - Replacing a token ignores `Idempotency-Key`, so each retry replaces it again, and is on record.
+- A retry of a revocation is sent its earlier answer, and doesn't end a token that was issued since.

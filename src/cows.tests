@@ -17,6 +17,12 @@ test "a cow can't be added twice, however her tag is typed" {
   })
 }
 
+test "lookalike tags are different cows" {
+  with_server(() => {
+    expect ["A12", "A 12", "A012", "\u{410}12"].map(tag => new_cow(tag)) == [1, 2, 3, 4]
+  })
+}
+
 test "a mistyped tag can be corrected, but not to another cow's" {
   with_server(() => {
     (id, _) = (new_cow("A21"), new_cow("B7"))
