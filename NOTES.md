@@ -22,7 +22,8 @@
    account it's for, and nothing more is saved under it.
 8. No cleanout is ever dated ahead of the moment that it was recorded.
 9. No account is added, no token is replaced or revoked, and no cow or tank is renamed, without a
-   record of who did it and when. That record is never altered or lost, and shows nothing of a token.
+   record of who did it and when. That record is never altered or lost, and shows nothing of a
+   token.
 
 ## Other rules
 - A period includes the moment that the medicine is given, and not the moment that it ends. So a
