@@ -29,7 +29,7 @@ pub type Identity { pub readonly account_id: Int, token_hash: [u8; 32]? }
 pub type Reader = SignedIn<Identity>
 pub type Manager = Staff<Identity>
 
-// Anyone but a collector, who only reads.
+// Anyone but a collector, who only writes collections.
 pub check Worker { by: SignedIn<Identity> }
 
 pub Worker is verbs.Caller<Identity> {
@@ -38,7 +38,7 @@ pub Worker is verbs.Caller<Identity> {
   fn admit(take by: SignedIn<Identity>, _given: (), edit _tx: verbs.NoDatabase) -> Worker {
     claim succeeds == (by.role != Int(Role.collector))
 
-    if by.role == Int(Role.collector) { fail error.forbidden("A collector can only read.") }
+    if by.role == Int(Role.collector) { fail error.forbidden("That isn't for collectors.") }
     Worker { by }
   }
 }
@@ -68,6 +68,20 @@ pub Milker is verbs.Caller<Identity> {
 
     if by.role != Int(Role.milker) { fail error.forbidden("That's for milkers.") }
     Milker { id: by.id.account_id, by }
+  }
+}
+
+pub check Collector { pub readonly id: Int, by: SignedIn<Identity> }
+
+pub Collector is verbs.Caller<Identity> {
+  checks = ["collector"]
+
+  fn admit(take by: SignedIn<Identity>, _given: (), edit _tx: verbs.NoDatabase) -> Collector {
+    claim succeeds == (by.role == Int(Role.collector))
+    claim if succeeds { by.id.account_id == result.id }
+
+    if by.role != Int(Role.collector) { fail error.forbidden("That's for collectors.") }
+    Collector { id: by.id.account_id, by }
   }
 }
 
@@ -273,4 +287,19 @@ pub fn standing_transfers() -> sql.Rows<Transfers> { transfers().where("voided_a
 pub fn transfers_for(edit tx: Tx, milker: Milker) -> Editable<Transfers> {
   hold_token(edit tx, milker.by)
   Transfers.rows()
+}
+
+pub type Collections {}
+Collections is tables.Shared { name = "collection" }
+
+pub Collections is row_ids.Table {
+  Key = Int
+  fn column() -> row_ids.Column { Collections.whole().ids_in("id") }
+}
+
+pub fn collections() -> sql.Rows<Collections> { Collections.rows().read_only() }
+
+pub fn collections_for(edit tx: Tx, collector: Collector) -> Editable<Collections> {
+  hold_token(edit tx, collector.by)
+  Collections.rows()
 }

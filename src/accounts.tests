@@ -177,10 +177,10 @@ test "a veterinarian whose token has been revoked can't finish voiding a treatme
 
 data Write { role: Role, method: Str = "POST", path: Text, body: Text = "\{}" }
 
-// Has one for each route that writes. They're for `farm_with_one_of_each`, and then account 4.
+// Has one for each route that writes. They're for `farm_with_one_of_each`, and then account 5.
 fn one_of_each_write() -> List<Write> {
   voids = kinds.map(kind => Write {
-    role: if kind == "treatments" { :veterinarian } else { :milker },
+    role: dairy.role_for(kind),
     path: "/{kind}/1/void",
     body: `{"reason":"spite"}`,
   })
@@ -190,17 +190,18 @@ fn one_of_each_write() -> List<Write> {
     Write { role: :milker, path: "/milkings", body: dairy.milking(1, 1, at: 4).finish() },
     Write { role: :milker, path: "/transfers", body: dairy.transfer(2, 1, at: 4).finish() },
     Write { role: :milker, path: "/cleanouts", body: dairy.cleanout(2, at: 4).finish() },
+    Write { role: :collector, path: "/collections", body: dairy.collection(2, at: 4).finish() },
     Write { role: :milker, path: "/cows", body: `{"tag":"B7"}` },
     Write { role: :milker, path: "/tanks", body: `{"name":"East"}` },
     Write { role: :manager, method: "PUT", path: "/cows/1", body: `{"tag":"B7"}` },
     Write { role: :manager, method: "PUT", path: "/tanks/1", body: `{"name":"East"}` },
     Write { role: :manager, path: "/accounts", body: new_milker },
-    Write { role: :manager, path: "/accounts/4/token" },
+    Write { role: :manager, path: "/accounts/5/token" },
     Write { role: :manager, method: "DELETE", path: "/accounts/2/token" },
   ]
 }
 
-// Sends `write` as account 4, and after `pause`, revokes or replaces that account's token. Returns
+// Sends `write` as account 5, and after `pause`, revokes or replaces that account's token. Returns
 // the write's status.
 fn race(leaver: TestClient, write: Write, ending: Str, pause: Duration) -> Int {
   outcomes = tasks.map_index(2, i => {
@@ -209,7 +210,7 @@ fn race(leaver: TestClient, write: Write, ending: Str, pause: Duration) -> Int {
     }
 
     wait(pause)
-    expect admin().call(ending, "/accounts/4/token", "").status() < 300
+    expect admin().call(ending, "/accounts/5/token", "").status() < 300
     (0, everything_stored())
   })
 

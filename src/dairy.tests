@@ -63,7 +63,15 @@ pub fn cleanout(tank: Int, at: Int) -> json.Writer {
   json.object().put("tank_id", tank).put("at", hour(at))
 }
 
-pub data Farm { vet: TestClient, milker: TestClient }
+pub fn collection(tank: Int, at: Int, load: Str = "D1") -> json.Writer {
+  json.object().put("tank_id", tank).put("at", hour(at)).put("load", load)
+}
+
+pub fn collect(collector: TestClient, tank: Int, at: Int, load: Str = "D1") -> Reply {
+  collector.post("/collections", collection(tank, at, load).finish())
+}
+
+pub data Farm { vet: TestClient, milker: TestClient, collector: TestClient? = none }
 
 pub fn open_farm() -> Farm {
   Farm { vet: hire("vera", :veterinarian), milker: hire("milo", :milker) }
@@ -110,18 +118,32 @@ pub fn strike_out(client: TestClient, entry: Str) -> Reply {
   client.post("{entry}/void", `{"reason":"a slip"}`)
 }
 
-pub const kinds: List<Text> = ["treatments", "milkings", "transfers", "cleanouts"]
+pub const kinds: List<Text> = ["treatments", "milkings", "transfers", "cleanouts", "collections"]
 
 // Each entry has the id 1. Cow 1 is still withheld, tank 1 has been cleaned, and tank 2 is blocked.
+// Account 4 is the collector.
 pub fn farm_with_one_of_each() -> Farm {
   (farm, cow, north, south) = (open_farm(), new_cow("A12"), new_tank("North"), new_tank("South"))
   _ = farm.treat(cow, at: 0, hours: 1000)
   _ = farm.milk(cow, north, at: 1)
   _ = farm.pump(north, south, at: 2)
   _ = farm.clean(north, at: 3)
-  farm
+
+  collector = hire("cole", :collector)
+  _ = collect(collector, south, at: 3)
+  Farm { ..farm, collector }
+}
+
+pub table role_for(kind: Str) -> Role {
+  "treatments"  => :veterinarian
+  "collections" => :collector
+  else          => :milker
 }
 
 pub fn Farm.keeper_of(self, kind: Str) -> TestClient {
-  if kind == "treatments" { @vet } else { @milker }
+  match role_for(kind) {
+    :veterinarian => @vet
+    :collector => @collector else panic("this farm has no collector")
+    else => @milker
+  }
 }

@@ -251,5 +251,33 @@ pub Migrations is db.Schema {
             and change.old_name = old.name and change.new_name = new.name)
         """,
     ),
+    db.step(
+      "create_collection",
+      """
+        create table collection (
+          id bigserial primary key,
+          tank_id bigint not null references tank,
+          at timestamptz not null,
+          load text not null,
+          recorded_by bigint not null references account,
+          recorded_at timestamptz not null check (at <= recorded_at + interval '60s'),
+          voided_by bigint references account,
+          voided_at timestamptz,
+          void_reason text,
+          check (num_nulls(voided_by, voided_at, void_reason) in (0, 3)));
+        create index collection_by_time on collection (at, id);
+        create index collection_by_tank on collection (tank_id, at)
+        """,
+    ),
+    db_rules.on_update(
+      "collection_is_only_voided",
+      "collection",
+      """
+        old.voided_at is null and
+        (new.id, new.tank_id, new.at, new.load, new.recorded_by, new.recorded_at) =
+        (old.id, old.tank_id, old.at, old.load, old.recorded_by, old.recorded_at)
+        """,
+    ),
+    db_rules.on_delete("collection_is_kept", "collection", "false"),
   ]
 }

@@ -22,7 +22,7 @@ fn refusal(statement: Sql) -> Text {
 }
 
 // These are in the order of `kinds`.
-const entry_tables: List<Sql> = ["treatment", "milking", "transfer", "cleanout"]
+const entry_tables: List<Sql> = ["treatment", "milking", "transfer", "cleanout", "collection"]
 const voiding: Sql = "voided_by = 1, voided_at = now(), void_reason = 'a slip'"
 
 test "the database refuses to lose an entry, rewrite one or bring one back" {
@@ -60,6 +60,7 @@ const rewrites: List<List<Sql>> = [
   ["cow_id = 2", "tank_id = 3", "at = at - interval '1s'"],
   ["from_tank_id = 3", "to_tank_id = 3", "at = at - interval '1s'"],
   ["tank_id = 3", "at = at - interval '1s'"],
+  ["tank_id = 3", "at = at - interval '1s'", "load = 'D2'"],
 ]
 
 test "no column of an entry can be changed, even while it's being voided" {
@@ -114,6 +115,10 @@ test "no cleanout is dated after it was recorded, and no other entry over a minu
           values (1, 2, {hour(5)}, {values})
           """,
         "insert into cleanout (tank_id, at, {columns}) values (1, {hour(5)}, {values})",
+        """
+          insert into collection (tank_id, at, load, {columns})
+          values (1, {hour(5)}, 'D1', {values})
+          """,
       ]
 
       for i, insert in inserts {

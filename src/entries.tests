@@ -17,7 +17,7 @@ test "a voided entry no longer counts" {
 
     expect strike_out(farm.keeper_of(kind), "/{kind}/1").status() == 204
     expect causes_of(1).is_empty() == (kind != "cleanouts")
-    expect causes_of(2).is_empty() == (kind != "cleanouts")
+    expect causes_of(2).is_empty() == (kind != "cleanouts" and kind != "collections")
     expect farm.vet.get("/cows/1").json_at("withheld") == "{kind != "treatments"}"
   })
 }
@@ -38,7 +38,7 @@ test "only the role that records an entry voids it, with a reason" {
     for role in Role.all {
       client = hire(role.name, role)
       for kind in kinds {
-        keeper: Role = if kind == "treatments" { :veterinarian } else { :milker }
+        keeper = dairy.role_for(kind)
         expect strike_out(client, "/{kind}/1").status() == if role == keeper { 204 } else { 403 }
       }
     }
@@ -54,7 +54,7 @@ test "when two milkers void an entry at once, only one is recorded" {
     statuses = tasks.map_index(2, i => strike_out(milkers[i], "/milkings/1").status())
     expect statuses.sorted() == [204, 409]
 
-    winner = if statuses[0] == 204 { "3" } else { "4" }
+    winner = if statuses[0] == 204 { "3" } else { "5" }
     expect test_db.rows("select voided_by from milking") == [[winner]]
   })
 }
@@ -62,12 +62,12 @@ test "when two milkers void an entry at once, only one is recorded" {
 test "a voided entry stays on record, with who voided it, when and why" {
   with_server(() => {
     (farm, collector) = (farm_with_one_of_each(), hire("cleo", :collector))
-    for kind in kinds {
+    for i, kind in kinds {
       expect not collector.get("/{kind}/1").contains("void")
       _ = strike_out(farm.keeper_of(kind), "/{kind}/1")
 
       entry = collector.get("/{kind}/1")
-      expect entry.int_at("voided_by") == if kind == "treatments" { 2 } else { 3 }
+      expect entry.int_at("voided_by") == [2, 3, 3, 3, 4][i]
       expect entry.text_at("void_reason") == "a slip" and entry.is_time_near("voided_at", 0s)
       expect collector.get("/{kind}").json_at("items.0") == entry.body
       expect collector.get("/{kind}/2").status() == 404
@@ -88,6 +88,7 @@ test "lists begin with what happened last, and can be narrowed and paged" {
     _ = farm.milk(cow, 2, at: 1)
     _ = farm.pump(2, 1, at: 0)
     _ = farm.clean(2, at: 0)
+    _ = dairy.collect(farm.keeper_of("collections"), 1, at: 0)
 
     expect farm.listed("/treatments") == [2, 1] and farm.listed("/treatments?cow_id=1") == [1]
     expect farm.listed("/milkings") == [3, 1, 2] and farm.listed("/milkings?cow_id=2") == [3, 2]
@@ -95,6 +96,7 @@ test "lists begin with what happened last, and can be narrowed and paged" {
     expect farm.listed("/transfers") == [1, 2] and farm.listed("/transfers?to_tank_id=1") == [2]
     expect farm.listed("/transfers?from_tank_id=1") == [1]
     expect farm.listed("/cleanouts") == [1, 2] and farm.listed("/cleanouts?tank_id=2") == [2]
+    expect farm.listed("/collections") == [1, 2] and farm.listed("/collections?tank_id=1") == [2]
 
     next = farm.milker.get("/milkings?limit=1").text_at("next")
     expect farm.listed("/milkings?after={next}") == [1, 2]
@@ -159,6 +161,7 @@ fn correction_of(kind: Str) -> json.Writer {
     "treatments" => dairy.treatment(1, at: 0, hours: 5)
     "milkings" => dairy.milking(1, 1, at: 0)
     "transfers" => dairy.transfer(1, 2, at: 1)
+    "collections" => dairy.collection(2, at: 4)
     else => dairy.cleanout(1, at: 4)
   }
 }
@@ -169,7 +172,7 @@ test "of two corrections at once only one is recorded, and the tank never looks 
     (farm, kind) = (farm_with_one_of_each(), each(kinds))
 
     // One account's writes take turns, so a race needs two.
-    other = hire("other", if kind == "treatments" { :veterinarian } else { :milker })
+    other = hire("other", dairy.role_for(kind))
     keepers = [farm.keeper_of(kind), other]
     statuses = simulate(only: [], () => tasks.map_index(3, i => {
       if i < 2 {
@@ -210,6 +213,7 @@ fn Farm.enter(self, kind: Str, at: Moment, is_correction: Bool = false) -> Reply
     }
     "milkings" => json.object().put("cow_id", 1).put("tank_id", 1).put("at", at)
     "transfers" => json.object().put("from_tank_id", 1).put("to_tank_id", 2).put("at", at)
+    "collections" => json.object().put("tank_id", 1).put("at", at).put("load", "D1")
     else => json.object().put("tank_id", 2).put("at", at)
   }
 

@@ -13,6 +13,7 @@ import ./accounts
 import ./blocking
 import ./changes
 import ./cleanouts
+import ./collections
 import ./cows
 import ./database
 import ./entries
@@ -35,6 +36,10 @@ claim before access.milkings_for(_, _) inside http.run_route { access.Milker.adm
 claim before access.transfers_for(_, _) inside http.run_route { access.Milker.admit returned _ }
 claim before access.cleanouts_for(_, _) inside http.run_route { access.Milker.admit returned _ }
 
+claim before access.collections_for(_, _) inside http.run_route {
+  access.Collector.admit returned _
+}
+
 // A route only writes once its caller's token is held, in the same transaction. A third way of
 // writing would need a claim like these two.
 claim before db.Tx.execute_one(_, _) inside db.change { access.hold_token returned _ }
@@ -45,6 +50,7 @@ claim never uses Db.write except [db.Tx.execute_one, db.Tx.must_change]
 claim before entries.void(_, _, _, account_id, _) inside http.run_route {
   any access.Veterinarian.admit(_, _, _) returned vet { vet.id == account_id }
     or any access.Milker.admit(_, _, _) returned milker { milker.id == account_id }
+    or any access.Collector.admit(_, _, _) returned collector { collector.id == account_id }
 }
 
 // Only these write to the database. So no other route can store a treatment with another period.
@@ -53,6 +59,7 @@ claim never uses Db.write except [
   milkings.record_milking,
   transfers.record_transfer,
   cleanouts.record_cleanout,
+  collections.record_collection,
   entries.void,
   cows.add_cow,
   cows.correct_tag,
@@ -73,6 +80,7 @@ fn add_routes(edit router: http.Router<Identity>) {
   blocking.add_routes(edit router)
   cleanouts.add_routes(edit router)
   transfers.add_routes(edit router)
+  collections.add_routes(edit router)
   router.health("/healthz", () => true)
 }
 

@@ -49,12 +49,14 @@ fn set_up_staff(name: Str) -> Customer {
     _ = farm.milk(cow, north, at: 1)
     _ = farm.pump(north, south, at: 2)
     _ = farm.clean(north, at: 3)
+    _ = dairy.collect(collector, south, at: 3)
   }
 
   _ = strike_out(farm.vet, "/treatments/{id_of(farm.treat(cow, at: 4, hours: 1))}")
   _ = strike_out(farm.milker, "/milkings/{id_of(farm.milk(cow, north, at: 5))}")
   _ = strike_out(farm.milker, "/transfers/{id_of(farm.pump(north, south, at: 6))}")
   _ = strike_out(farm.milker, "/cleanouts/{id_of(farm.clean(north, at: 7))}")
+  _ = strike_out(collector, "/collections/{id_of(dairy.collect(collector, south, at: 8))}")
 
   spare =
     manager.post("/accounts", json.object().put("name", name).put("role", Role.milker).finish())
@@ -68,10 +70,11 @@ fn set_up_staff(name: Str) -> Customer {
       ([manager, farm.vet, collector], "select * from milking"),
       ([manager, farm.vet, collector], "select * from transfer"),
       ([manager, farm.vet, collector], "select * from cleanout"),
+      ([manager, farm.vet, farm.milker], "select * from collection"),
       ([farm.vet, farm.milker, collector], "select account::text from account"),
       ([farm.vet, farm.milker, collector], "select * from change"),
     ],
-    refused: [(collector, "POST PUT DELETE /*")],
+    refused: [(collector, "POST PUT DELETE /* except /collections/*")],
   }
 }
 

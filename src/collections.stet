@@ -1,0 +1,65 @@
+// Collectors record the loads that leave. A pickup from a blocked tank is never refused, since it
+// has already happened.
+import error
+import format { Flat }
+import json { Json }
+import sql { Row }
+import server/db { Page, Tx }
+import server/http { Created }
+import server/row
+import server/row_ids { Id }
+import server/verbs { Verbs }
+import ./access { Collections, Collector, Identity, Reader }
+import ./entries { Correction, Trail, Voiding }
+import ./inputs { Name, Paging }
+import ./tanks
+
+pub fn add_routes(edit router: http.Router<Identity>) {
+  router.change("POST /collections", record_collection)
+  router.change("POST /collections/:id/void", void_collection)
+  router.read("GET /collections", list_collections)
+  router.query("GET /collections/:id", show_collection)
+}
+
+data Collection is Json, Row {
+  id: Id<Collections>,
+  tank_id: Int,
+  at: Moment,
+  load: Text,
+  trail: Flat<Trail>,
+}
+
+data NewCollection is Json { tank_id: Int, at: Moment, load: Name, corrects: Correction? }
+
+fn record_collection(collector: Collector, edit tx: Tx, new: NewCollection) -> Created<Collection> {
+  now = entries.recording_time(new.at, entries.fast_clock_allowance)
+  tanks.must_exist(edit tx, new.tank_id)
+
+  rows = access.collections_for(edit tx, collector)
+  if new.corrects is some(mistake) {
+    entries.void(edit tx, rows, mistake.id, collector.id, mistake.reason)
+  }
+
+  Created(row.required(tx.execute_one<Collection>("""
+    insert into {rows} (tank_id, at, load, recorded_by, recorded_at)
+    values ({new.tank_id}, {new.at}, {new.load}, {collector.id}, {now})
+    returning *
+    """)))
+}
+
+fn void_collection(collector: Collector, edit tx: Tx, id: Int, voiding: Voiding) {
+  rows = access.collections_for(edit tx, collector)
+  entries.void(edit tx, rows, id, collector.id, voiding.reason)
+}
+
+data Filter is http.Query { tank_id: Int? = none }
+
+fn list_collections(_: Reader, filter: Filter, paging: Paging) -> Page<Collection> {
+  var rows = access.collections()
+  if filter.tank_id is some(id) { rows = rows.where("tank_id = {id}") }
+  db.page<Collection>(rows, "at desc, id desc", paging.page())
+}
+
+fn show_collection(_: Reader, edit tx: Tx, id: Int) -> Collection {
+  error.found(tx.find<Collection>(access.collections(), id))
+}
