@@ -4,6 +4,7 @@ import json { Json }
 import sql { Row }
 import server/db { Tx }
 import server/http
+import server/row_ids
 import server/verbs { Verbs }
 import ./access { Identity, Reader }
 import ./tanks
@@ -12,8 +13,8 @@ pub fn add_routes(edit router: http.Router<Identity>) {
   router.query("GET /tanks/:id/status", show_status)
 }
 
-// A treatment, and the milkings in its period whose milk blocks the tank.
-data Cause is Json, Row {
+// A treatment, and the milkings in its period whose milk blocks the tank, or is in the load.
+pub data Cause is Json, Row {
   cow_id: Int,
   cow_tag: Text,
   treatment_id: Int,
@@ -23,6 +24,15 @@ data Cause is Json, Row {
   milking_ids: List<Int>,
 }
 
+// A cow or a treatment is never deleted, so a retry may be shown these again.
+pub Cause is row_ids.Searchable {
+  skip cow_tag
+  skip medicine
+}
+
+// When a transfer or a collection took milk from a tank, and when that was recorded.
+pub data Outflow { at: Moment, recorded_at: Moment }
+
 data Status is Json { tank_id: Int, blocked: Bool, causes: List<Cause> }
 
 fn show_status(_: Reader, edit tx: Tx, id: Int) -> Status {
@@ -30,8 +40,9 @@ fn show_status(_: Reader, edit tx: Tx, id: Int) -> Status {
 
   // The reply has all that the query found for this tank, and nothing else.
   claim if succeeds {
-    result.tank_id == id
-      and any find_causes(_, tank_id) returned found { tank_id == id and result.causes == found }
+    result.tank_id == id and any find_causes(_, tank_id, outflow) returned found {
+      tank_id == id and outflow is none and result.causes == found
+    }
   }
 
   tanks.must_exist(edit tx, id)
@@ -39,6 +50,8 @@ fn show_status(_: Reader, edit tx: Tx, id: Int) -> Status {
   Status { tank_id: id, blocked: not causes.is_empty(), causes }
 }
 
+// Finds the causes in what a tank holds now, or else in what `outflow` took from it.
+//
 // Follows the milk backward. A row of `span` says that all that entered a tank from `since` to
 // `until`, both included, has reached the tank that was asked about. The first is that tank since
 // its last cleanout. A transfer at the very end of a span leads to its source, from that tank's
@@ -54,7 +67,7 @@ fn show_status(_: Reader, edit tx: Tx, id: Int) -> Status {
 // milking in any span, and keeps those of their milkings that fall in one. `offset 0` makes
 // Postgres join in that order, and `between` on a tank's id keeps it from searching every tank's
 // milkings.
-fn find_causes(edit tx: Tx, tank_id: Int) -> List<Cause> {
+pub fn find_causes(edit tx: Tx, tank_id: Int, outflow: Outflow? = none) -> List<Cause> {
   claim if succeeds {
     any Tx.all<Cause>(_, _) returned rows { result == rows }
   }
@@ -62,10 +75,14 @@ fn find_causes(edit tx: Tx, tank_id: Int) -> List<Cause> {
   // Postgres would spend half a second compiling this query, which usually runs in a few ms.
   _ = tx.one<Text>("select set_config('jit', 'off', true)")
 
+  (at, recorded_at) = (outflow?.at, outflow?.recorded_at)
   tx.all<Cause>("""
     with recursive span (tank_id, since, until) as (
-      select {tank_id}::bigint, coalesce(max(cleanout.at), '-infinity'), 'infinity'::timestamptz
-      from {access.standing_cleanouts()} where cleanout.tank_id = {tank_id}
+      select {tank_id}::bigint, coalesce(max(cleanout.at), '-infinity'),
+        least({at}, 'infinity'::timestamptz)
+      from {access.standing_cleanouts()}
+      where cleanout.tank_id = {tank_id}
+        and cleanout.at < least({at}, {recorded_at}, 'infinity'::timestamptz)
       union
       select earlier.tank_id, earlier.since, earlier.until
       from span

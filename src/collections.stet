@@ -10,6 +10,7 @@ import server/row
 import server/row_ids { Id }
 import server/verbs { Verbs }
 import ./access { Collections, Collector, Identity, Reader }
+import ./blocking { Cause, Outflow }
 import ./entries { Correction, Trail, Voiding }
 import ./inputs { Name, Paging }
 import ./tanks
@@ -29,9 +30,23 @@ data Collection is Json, Row {
   trail: Flat<Trail>,
 }
 
+fn find_causes(edit tx: Tx, collection: Collection) -> List<Cause> {
+  if collection.trail.value.voided_at is not none { return [] }
+  outflow = Outflow { at: collection.at, recorded_at: collection.trail.value.recorded_at }
+  blocking.find_causes(edit tx, collection.tank_id, outflow)
+}
+
+// A collection, and the withheld milk that it took.
+data Report is Json { collection: Flat<Collection>, causes: List<Cause> }
+
+fn find_report(edit tx: Tx, take collection: Collection) -> Report {
+  causes = find_causes(edit tx, collection)
+  Report { collection: Flat(collection), causes }
+}
+
 data NewCollection is Json { tank_id: Int, at: Moment, load: Name, corrects: Correction? }
 
-fn record_collection(collector: Collector, edit tx: Tx, new: NewCollection) -> Created<Collection> {
+fn record_collection(collector: Collector, edit tx: Tx, new: NewCollection) -> Created<Report> {
   now = entries.recording_time(new.at, entries.fast_clock_allowance)
   tanks.must_exist(edit tx, new.tank_id)
 
@@ -40,11 +55,13 @@ fn record_collection(collector: Collector, edit tx: Tx, new: NewCollection) -> C
     entries.void(edit tx, rows, mistake.id, collector.id, mistake.reason)
   }
 
-  Created(row.required(tx.execute_one<Collection>("""
+  added = row.required(tx.execute_one<Collection>("""
     insert into {rows} (tank_id, at, load, recorded_by, recorded_at)
     values ({new.tank_id}, {new.at}, {new.load}, {collector.id}, {now})
     returning *
-    """)))
+    """))
+
+  Created(find_report(edit tx, added))
 }
 
 fn void_collection(collector: Collector, edit tx: Tx, id: Int, voiding: Voiding) {
@@ -60,6 +77,7 @@ fn list_collections(_: Reader, filter: Filter, paging: Paging) -> Page<Collectio
   db.page<Collection>(rows, "at desc, id desc", paging.page())
 }
 
-fn show_collection(_: Reader, edit tx: Tx, id: Int) -> Collection {
-  error.found(tx.find<Collection>(access.collections(), id))
+fn show_collection(_: Reader, edit tx: Tx, id: Int) -> Report {
+  collection = error.found(tx.find<Collection>(access.collections(), id))
+  find_report(edit tx, collection)
 }

@@ -69,7 +69,9 @@ test "a voided entry stays on record, with who voided it, when and why" {
       entry = collector.get("/{kind}/1")
       expect entry.int_at("voided_by") == [2, 3, 3, 3, 4][i]
       expect entry.text_at("void_reason") == "a slip" and entry.is_time_near("voided_at", 0s)
-      expect collector.get("/{kind}").json_at("items.0") == entry.body
+      listed = collector.get("/{kind}").json_at("items.0")
+      ending = if kind == "collections" { `,"causes":[]}` } else { `}` }
+      expect listed.trim_suffix(`}`) + ending == entry.body
       expect collector.get("/{kind}/2").status() == 404
     }
   })

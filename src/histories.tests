@@ -4,7 +4,7 @@ import keys
 import random
 import server/scenarios { TestClient, move_clock }
 import ./dairy { admin, causes_of, fake_keys, hire, hour, id_of, new_cow, new_tank, with_server }
-import ./model { CowStatus, Entry, Event, Record, Residue, TankStatus }
+import ./model { Cause, CowStatus, Entry, Event, Record, Residue, TankStatus }
 
 with scenarios, Keys, KeyChecks = fake_keys()
 
@@ -17,7 +17,8 @@ data History {
   tank_count: Int,
   vets: List<Keeper>,
   milkers: List<Keeper>,
-  shift: Int = 0,  // which of the two vets and the two milkers are at work
+  collectors: List<Keeper>,
+  shift: Int = 0,  // which of the two in each role is at work
   standing: List<Entry> = [],
   records: Map<Text, List<Record>> = Map(),  // every entry, voided or not, by its kind's path
 }
@@ -27,7 +28,8 @@ fn History.new(cow_count: Int, tank_count: Int) -> History {
   for tank in 1..=tank_count { expect new_tank("Tank {tank}") == tank }
   vets = [2, 3].map(id => Keeper { id, client: hire("vet {id}", :veterinarian) })
   milkers = [4, 5].map(id => Keeper { id, client: hire("milker {id}", :milker) })
-  History { cow_count, tank_count, vets, milkers }
+  collectors = [6, 7].map(id => Keeper { id, client: hire("collector {id}", :collector) })
+  History { cow_count, tank_count, vets, milkers, collectors }
 }
 
 fn path_of(event: Event) -> Str {
@@ -36,6 +38,7 @@ fn path_of(event: Event) -> Str {
     :milking(_, _) => "/milkings"
     :transfer(_, _) => "/transfers"
     :cleanout(_) => "/cleanouts"
+    :collection(_, _) => "/collections"
   }
 }
 
@@ -49,11 +52,16 @@ fn body_of(event: Event, at: Moment) -> json.Writer {
     :transfer(from, to) =>
       json.object().put("from_tank_id", from).put("to_tank_id", to).put("at", at)
     :cleanout(tank) => json.object().put("tank_id", tank).put("at", at)
+    :collection(tank, load) => json.object().put("tank_id", tank).put("at", at).put("load", load)
   }
 }
 
 fn History.keeper_of(self, event: Event) -> Keeper {
-  if event is :treatment(_, _, _) { @vets[@shift] } else { @milkers[@shift] }
+  match event {
+    :treatment(_, _, _) => @vets[@shift]
+    :collection(_, _) => @collectors[@shift]
+    else => @milkers[@shift]
+  }
 }
 
 fn History.send(edit self, event: Event, at: Moment, take body: json.Writer) {
@@ -96,7 +104,24 @@ fn History.correct(edit self, index: Int, event: Event, at: Moment) {
   @send(event, at, body_of(event, at).object("corrects", corrects))
 }
 
-// Compares all that the server says about each tank and each cow.
+fn History.collections(self) -> List<Record> { @records.get("/collections") else [] }
+
+fn History.causes_of_load(self, id: Int) -> List<Cause> {
+  collection = @standing.first_where(entry => entry.event is :collection(_, _) and entry.id == id)
+  model.causes_of_load(@standing, @tank_count, collection else return [])
+}
+
+data Report is Json { id: Int, causes: List<Cause> }
+
+fn report_shown(id: Int) -> Report { json.decode<Report>(admin().get("/collections/{id}").body) }
+
+fn History.expect_true_reports(self) {
+  for record in @collections() {
+    expect report_shown(record.id) == Report { id: record.id, causes: @causes_of_load(record.id) }
+  }
+}
+
+// Compares all that the server says about each tank, each cow and each collection.
 fn History.expect_agreement(self) {
   contents = model.replay(@standing, @tank_count)
   for tank in 1..=@tank_count {
@@ -108,6 +133,8 @@ fn History.expect_agreement(self) {
     shown = json.decode_strict<CowStatus>(admin().get("/cows/{cow}").body)
     expect shown == model.cow_status(@standing, cow, Clock.now())
   }
+
+  @expect_true_reports()
 }
 
 data Page is Json { items: List<Record>, next: Text? }
@@ -155,6 +182,16 @@ fn History.any_like(self, event: Event, edit rng: random.Rng) -> Int? {
   rng.choice(alike)
 }
 
+fn History.collect_at_random(edit self, edit rng: random.Rng, moments: [Moment]) {
+  event = Event.collection(1 + rng.below(@tank_count), "D{rng.below(3)}")
+  at = moments[rng.below(moments.size)]
+  if rng.below(5) == 0 and @any_like(event, edit rng) is some(index) {
+    @correct(index, event, at)
+  } else {
+    @record(event, at)
+  }
+}
+
 // Each entry has a random one of the moments, so most of them are entered late.
 fn History.play_at_random(edit self, edit rng: random.Rng, moments: [Moment]) {
   for step in 1..=56 {
@@ -170,6 +207,7 @@ fn History.play_at_random(edit self, edit rng: random.Rng, moments: [Moment]) {
       @record(event, at)
     }
 
+    if step % 4 == 1 { @collect_at_random(edit rng, moments) }
     if step % 8 == 0 { @expect_agreement() }
   }
 
@@ -311,8 +349,11 @@ test "one withheld source is found among many clean ones, at the same moment or 
 // These don't use the plain register, which shares the server's rule for entries at one moment.
 
 fn residues_shown(tank: Int) -> Set<Residue> {
-  status = json.decode<TankStatus>(admin().get("/tanks/{tank}/status").body)
-  Set.of(status.causes.flat_map(cause => {
+  residues_in(json.decode<TankStatus>(admin().get("/tanks/{tank}/status").body).causes)
+}
+
+fn residues_in(causes: [Cause]) -> Set<Residue> {
+  Set.of(causes.flat_map(cause => {
     cause.milking_ids.map(milking => Residue { treatment: cause.treatment_id, milking })
   }))
 }
@@ -326,14 +367,14 @@ test "withheld milk is never missed, in whatever order an hour's events really h
     var history = History(cow_count: 1, tank_count: 4), rng = random.new(seed)
     history.record(:treatment(1, "Penicillin", 24), hour(0))
 
-    var really_in = List.filled(5, Set<Residue>())
+    var really_in = List.filled(5, Set<Residue>()), really_taken = List<Set<Residue>>()
     for step in 0..36 {
       at = hour(1 + step / 6)
       event = history.any_event(edit rng, at, [at])
       history.record(event, at)
       id = history.standing[history.standing.size - 1].id
       match event {
-        :treatment(_, _, _) => {}
+        :treatment(_, _, _) | :collection(_, _) => {}
         :milking(_, tank) => really_in[tank].add(Residue { treatment: 1, milking: id })
         :transfer(from, to) => really_in[to] = really_in[to].union(really_in[from])
         :cleanout(tank) => really_in[tank] = Set()
@@ -341,7 +382,15 @@ test "withheld milk is never missed, in whatever order an hour's events really h
 
       if step % 3 == 2 {
         for tank in 1..=4 { expect residues_shown(tank).has_all(really_in[tank]) }
+
+        collected = 1 + rng.below(4)
+        history.record(:collection(collected, "D1"), at)
+        really_taken.push(really_in[collected])
       }
+    }
+
+    for i, taken in really_taken {
+      expect residues_in(report_shown(i + 1).causes).has_all(taken)
     }
   })
 }

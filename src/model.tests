@@ -7,6 +7,7 @@ pub type Event =
   | milking(cow: Int, tank: Int)
   | transfer(from: Int, to: Int)
   | cleanout(tank: Int)
+  | collection(tank: Int, load: Text)
 
 pub data Entry { id: Int, at: Moment, recorded_at: Moment, event: Event }
 
@@ -25,6 +26,7 @@ pub data Record is Json {
   from_tank_id: Int? = none,
   to_tank_id: Int? = none,
   at: Moment? = none,
+  load: Text? = none,
   recorded_by: Int,
   voided_by: Int? = none,
   void_reason: Text? = none,
@@ -41,6 +43,7 @@ pub fn record_of(entry: Entry, recorded_by: Int) -> Record {
     :milking(cow_id, tank_id) => Record { id, cow_id, tank_id, at, recorded_by }
     :transfer(from_tank_id, to_tank_id) => Record { id, from_tank_id, to_tank_id, at, recorded_by }
     :cleanout(tank_id) => Record { id, tank_id, at, recorded_by }
+    :collection(tank_id, load) => Record { id, tank_id, at, load, recorded_by }
   }
 }
 
@@ -103,7 +106,7 @@ pub fn replay(entries: [Entry], tank_count: Int) -> Contents {
             arrived[to].add_all(held[from].union(arrived[from]))
             if in_pipe.get(entry.id) is some(taken) { arrived[to].add_all(taken) }
           }
-          :treatment(_, _, _) | :cleanout(_) => {}
+          :treatment(_, _, _) | :cleanout(_) | :collection(_, _) => {}
         }
       }
     }
@@ -149,4 +152,16 @@ pub fn tank_status(entries: [Entry], tank: Int, held: Set<Residue>) -> TankStatu
 
   causes.sort_by(cause => (cause.cow_id, cause.treatment_id))
   TankStatus { tank_id: tank, blocked: not held.is_empty(), causes }
+}
+
+// ## Collections
+
+// These are the causes that a new tank would have, had the collection been a transfer into it.
+pub fn causes_of_load(entries: [Entry], tank_count: Int, collection: Entry) -> List<Cause> {
+  :collection(tank, _) = collection.event else panic("that isn't a collection")
+  tanker = tank_count + 1
+
+  // No real transfer has this id.
+  supposed = entries + [Entry { ..collection, id: 0, event: :transfer(tank, tanker) }]
+  tank_status(supposed, tanker, replay(supposed, tanker)[tanker]).causes
 }
