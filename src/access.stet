@@ -303,3 +303,18 @@ pub fn collections_for(edit tx: Tx, collector: Collector) -> Editable<Collection
   hold_token(edit tx, collector.by)
   Collections.rows()
 }
+
+pub type Notices {}
+Notices is tables.Shared { name = "notice" }
+
+pub Notices is row_ids.Table {
+  Key = Int
+  fn column() -> row_ids.Column { Notices.whole().ids_in("id") }
+}
+
+pub fn notices() -> sql.Rows<Notices> { Notices.rows().read_only() }
+
+pub fn notices_for(edit tx: Tx, manager: Manager) -> Editable<Notices> {
+  hold_token(edit tx, http.caller_of_staff(manager))
+  Notices.rows()
+}

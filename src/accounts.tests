@@ -177,7 +177,8 @@ test "a veterinarian whose token has been revoked can't finish voiding a treatme
 
 data Write { role: Role, method: Str = "POST", path: Text, body: Text = "\{}" }
 
-// Has one for each route that writes. They're for `farm_with_one_of_each`, and then account 5.
+// Has one for each route that writes. They're for `farm_with_one_of_each`, with a notice, and
+// then account 5.
 fn one_of_each_write() -> List<Write> {
   voids = kinds.map(kind => Write {
     role: dairy.role_for(kind),
@@ -195,6 +196,8 @@ fn one_of_each_write() -> List<Write> {
     Write { role: :milker, path: "/tanks", body: `{"name":"East"}` },
     Write { role: :manager, method: "PUT", path: "/cows/1", body: `{"tag":"B7"}` },
     Write { role: :manager, method: "PUT", path: "/tanks/1", body: `{"name":"East"}` },
+    Write { role: :manager, path: "/notices", body: dairy.notice(1, [1]).finish() },
+    Write { role: :manager, path: "/notices/1/void", body: `{"reason":"spite"}` },
     Write { role: :manager, path: "/accounts", body: new_milker },
     Write { role: :manager, path: "/accounts/5/token" },
     Write { role: :manager, method: "DELETE", path: "/accounts/2/token" },
@@ -222,7 +225,7 @@ test "once a token has been revoked or replaced, no route saves a slow request t
   set_time_limit(5m)
   (write, ending) = (each(one_of_each_write()), each("DELETE", "POST"))
   with_server(() => {
-    _ = farm_with_one_of_each()
+    _ = (farm_with_one_of_each(), dairy.notify(admin(), 1, [1]))
     expect race(hire("lee", write.role).with_slow_body(2s), write, ending, pause: 500ms) == 401
 
     // The same request works for someone who keeps their token.

@@ -13,6 +13,8 @@ import ./access { Collections, Collector, Identity, Reader }
 import ./blocking { Cause, Outflow }
 import ./entries { Correction, Trail, Voiding }
 import ./inputs { Name, Paging }
+import ./notices
+import ./reports { Report }
 import ./tanks
 
 pub fn add_routes(edit router: http.Router<Identity>) {
@@ -22,7 +24,7 @@ pub fn add_routes(edit router: http.Router<Identity>) {
   router.query("GET /collections/:id", show_collection)
 }
 
-data Collection is Json, Row {
+pub data Collection is Json, Row {
   id: Id<Collections>,
   tank_id: Int,
   at: Moment,
@@ -30,18 +32,21 @@ data Collection is Json, Row {
   trail: Flat<Trail>,
 }
 
-fn find_causes(edit tx: Tx, collection: Collection) -> List<Cause> {
+pub fn find(edit tx: Tx, id: Int) -> Collection {
+  tx.find<Collection>(access.collections(), id)
+    else fail error.not_found("There's no such collection.")
+}
+
+pub fn find_causes(edit tx: Tx, collection: Collection) -> List<Cause> {
   if collection.trail.value.voided_at is not none { return [] }
   outflow = Outflow { at: collection.at, recorded_at: collection.trail.value.recorded_at }
   blocking.find_causes(edit tx, collection.tank_id, outflow)
 }
 
-// A collection, and the withheld milk that it took.
-data Report is Json { collection: Flat<Collection>, causes: List<Cause> }
-
 fn find_report(edit tx: Tx, take collection: Collection) -> Report {
   causes = find_causes(edit tx, collection)
-  Report { collection: Flat(collection), causes }
+  sent = notices.find_all(edit tx, [collection.id.value])
+  Report(collection, causes, sent)
 }
 
 data NewCollection is Json { tank_id: Int, at: Moment, load: Name, corrects: Correction? }
@@ -78,6 +83,6 @@ fn list_collections(_: Reader, filter: Filter, paging: Paging) -> Page<Collectio
 }
 
 fn show_collection(_: Reader, edit tx: Tx, id: Int) -> Report {
-  collection = error.found(tx.find<Collection>(access.collections(), id))
+  collection = find(edit tx, id)
   find_report(edit tx, collection)
 }

@@ -71,6 +71,19 @@ pub fn collect(collector: TestClient, tank: Int, at: Int, load: Str = "D1") -> R
   collector.post("/collections", collection(tank, at, load).finish())
 }
 
+pub fn notice(collection_id: Int, treatments: [Int], told: Str = "Creamery intake") -> json.Writer {
+  json.object()
+    .put("collection_id", collection_id)
+    .put("treatment_ids", treatments)
+    .put("told", told)
+}
+
+pub fn notify(manager: TestClient, collection_id: Int, treatments: [Int]) -> Reply {
+  manager.post("/notices", notice(collection_id, treatments).finish())
+}
+
+pub fn recall_of(id: Int) -> Text { admin().get("/collections/{id}").text_at("recall") }
+
 pub data Farm { vet: TestClient, milker: TestClient, collector: TestClient? = none }
 
 pub fn open_farm() -> Farm {

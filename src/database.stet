@@ -279,5 +279,32 @@ pub Migrations is db.Schema {
         """,
     ),
     db_rules.on_delete("collection_is_kept", "collection", "false"),
+    db.step(
+      "create_notice",
+      """
+        create table notice (
+          id bigserial primary key,
+          collection_id bigint not null references collection,
+          treatment_ids bigint[] not null,
+          told text not null,
+          recorded_by bigint not null references account,
+          recorded_at timestamptz not null,
+          voided_by bigint references account,
+          voided_at timestamptz,
+          void_reason text,
+          check (num_nulls(voided_by, voided_at, void_reason) in (0, 3)));
+        create index notice_by_collection on notice (collection_id)
+        """,
+    ),
+    db_rules.on_update(
+      "notice_is_only_voided",
+      "notice",
+      """
+        old.voided_at is null and
+        (new.id, new.collection_id, new.treatment_ids, new.told, new.recorded_by, new.recorded_at) =
+        (old.id, old.collection_id, old.treatment_ids, old.told, old.recorded_by, old.recorded_at)
+        """,
+    ),
+    db_rules.on_delete("notice_is_kept", "notice", "false"),
   ]
 }

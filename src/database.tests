@@ -4,7 +4,9 @@ import sql
 import server/db
 import server/scenarios
 import server/test_db
-import ./dairy { fake_keys, farm_with_one_of_each, hour, kinds, strike_out, with_server }
+import ./dairy {
+  admin, fake_keys, farm_with_one_of_each, hour, kinds, notify, strike_out, with_server,
+}
 
 with scenarios, Keys, KeyChecks = fake_keys()
 
@@ -21,19 +23,30 @@ fn refusal(statement: Sql) -> Text {
   ""
 }
 
-// These are in the order of `kinds`.
-const entry_tables: List<Sql> = ["treatment", "milking", "transfer", "cleanout", "collection"]
+// These are in the order of `kinds`. A notice is kept as they are.
+const entry_tables: List<Sql> = [
+  "treatment", "milking", "transfer", "cleanout", "collection", "notice",
+]
+
 const voiding: Sql = "voided_by = 1, voided_at = now(), void_reason = 'a slip'"
 
 test "the database refuses to lose an entry, rewrite one or bring one back" {
   with_server(() => {
-    farm = farm_with_one_of_each()
+    (farm, manager) = (farm_with_one_of_each(), dairy.hire("max", :manager))
+    keepers = kinds.map(kind => (farm.keeper_of(kind), "/{kind}/1")) + [(manager, "/notices/1")]
     for i, name in entry_tables {
+      // The notice comes last, so that it isn't a foreign key that protects its collection.
+      if i == kinds.size {
+        _ = (farm.treat(1, at: 0, hours: 24), farm.milk(1, 1, at: 1))
+        _ = dairy.collect(farm.keeper_of("collections"), 1, at: 2)
+        expect notify(manager, 2, [2]).status() == 201
+      }
+
       expect refusal("delete from {name}").contains("_is_kept")
-      expect refusal("truncate {name}").contains(stopped_truncate)
+      expect refusal("truncate {name} cascade").contains(stopped_truncate)
       expect refusal("update {name} set recorded_by = 1").contains("_is_only_voided")
 
-      _ = strike_out(farm.keeper_of(kinds[i]), "/{kinds[i]}/1")
+      _ = strike_out(keepers[i].0, keepers[i].1)
       expect refusal("delete from {name}").contains("_is_kept")
       changes: List<Sql> = [
         "voided_by = null, voided_at = null, void_reason = null",
@@ -61,17 +74,21 @@ const rewrites: List<List<Sql>> = [
   ["from_tank_id = 3", "to_tank_id = 3", "at = at - interval '1s'"],
   ["tank_id = 3", "at = at - interval '1s'"],
   ["tank_id = 3", "at = at - interval '1s'", "load = 'D2'"],
+  ["collection_id = 2", "treatment_ids = array[1, 2]", "told = 'Nobody'"],
 ]
 
 test "no column of an entry can be changed, even while it's being voided" {
   with_server(() => {
-    _ = (farm_with_one_of_each(), dairy.new_cow("B7"), dairy.new_tank("East"))
+    (farm, _, _) = (farm_with_one_of_each(), dairy.new_cow("B7"), dairy.new_tank("East"))
+    _ = dairy.collect(farm.keeper_of("collections"), 2, at: 4)
+    _ = notify(dairy.hire("max", :manager), 1, [1])
     common: List<Sql> = ["id = 9", "recorded_by = 1", "recorded_at = recorded_at + interval '1s'"]
     for i, name in entry_tables {
       changes = rewrites[i] + common
+      last: Sql = "where id = (select max(id) from {name})"
       for change in changes {
-        expect refusal("update {name} set {change}").contains("_is_only_voided")
-        expect refusal("update {name} set {change}, {voiding}").contains("_is_only_voided")
+        expect refusal("update {name} set {change} {last}").contains("_is_only_voided")
+        expect refusal("update {name} set {change}, {voiding} {last}").contains("_is_only_voided")
       }
 
       // The rules list their columns, so a new column has to be added to its rule, and here.
@@ -82,7 +99,7 @@ test "no column of an entry can be changed, even while it's being voided" {
 
 test "an entry can't be voided without who, when and why" {
   with_server(() => {
-    _ = farm_with_one_of_each()
+    _ = (farm_with_one_of_each(), notify(admin(), 1, [1]))
     partial: List<Sql> = [
       "voided_at = now(), void_reason = 'a slip'",
       "voided_by = 1, void_reason = 'a slip'",

@@ -70,7 +70,12 @@ test "a voided entry stays on record, with who voided it, when and why" {
       expect entry.int_at("voided_by") == [2, 3, 3, 3, 4][i]
       expect entry.text_at("void_reason") == "a slip" and entry.is_time_near("voided_at", 0s)
       listed = collector.get("/{kind}").json_at("items.0")
-      ending = if kind == "collections" { `,"causes":[]}` } else { `}` }
+      ending = if kind == "collections" {
+        `,"causes":[],"notices":[],"recall":"none"}`
+      } else {
+        `}`
+      }
+
       expect listed.trim_suffix(`}`) + ending == entry.body
       expect collector.get("/{kind}/2").status() == 404
     }

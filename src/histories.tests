@@ -4,7 +4,7 @@ import keys
 import random
 import server/scenarios { TestClient, move_clock }
 import ./dairy { admin, causes_of, fake_keys, hire, hour, id_of, new_cow, new_tank, with_server }
-import ./model { Cause, CowStatus, Entry, Event, Record, Residue, TankStatus }
+import ./model { Cause, CowStatus, Entry, Event, Notice, Record, Report, Residue, TankStatus }
 
 with scenarios, Keys, KeyChecks = fake_keys()
 
@@ -21,6 +21,7 @@ data History {
   shift: Int = 0,  // which of the two in each role is at work
   standing: List<Entry> = [],
   records: Map<Text, List<Record>> = Map(),  // every entry, voided or not, by its kind's path
+  notices: List<Notice> = [],
 }
 
 fn History.new(cow_count: Int, tank_count: Int) -> History {
@@ -111,13 +112,11 @@ fn History.causes_of_load(self, id: Int) -> List<Cause> {
   model.causes_of_load(@standing, @tank_count, collection else return [])
 }
 
-data Report is Json { id: Int, causes: List<Cause> }
-
 fn report_shown(id: Int) -> Report { json.decode<Report>(admin().get("/collections/{id}").body) }
 
 fn History.expect_true_reports(self) {
   for record in @collections() {
-    expect report_shown(record.id) == Report { id: record.id, causes: @causes_of_load(record.id) }
+    expect report_shown(record.id) == model.report(record.id, @causes_of_load(record.id), @notices)
   }
 }
 
@@ -192,6 +191,25 @@ fn History.collect_at_random(edit self, edit rng: random.Rng, moments: [Moment])
   }
 }
 
+// Voids some of the notices, and tells some of the buyers about some of their loads' treatments.
+fn History.notify_at_random(edit self, edit rng: random.Rng) {
+  for edit notice in @notices {
+    if notice.voided_by is none and rng.below(5) == 0 {
+      expect dairy.strike_out(admin(), "/notices/{notice.id}").status() == 204
+      notice.voided_by = 1
+    }
+  }
+
+  for collection_id in 1..=@collections().size {
+    causes = @causes_of_load(collection_id).filter(_ => rng.below(2) == 0)
+    if causes.is_empty() { continue }
+
+    treatment_ids = causes.map(cause => cause.treatment_id)
+    id = id_of(dairy.notify(admin(), collection_id, treatment_ids))
+    @notices.push(Notice { id, collection_id, treatment_ids, voided_by: none })
+  }
+}
+
 // Each entry has a random one of the moments, so most of them are entered late.
 fn History.play_at_random(edit self, edit rng: random.Rng, moments: [Moment]) {
   for step in 1..=56 {
@@ -208,6 +226,7 @@ fn History.play_at_random(edit self, edit rng: random.Rng, moments: [Moment]) {
     }
 
     if step % 4 == 1 { @collect_at_random(edit rng, moments) }
+    if step % 8 == 6 { @notify_at_random(edit rng) }
     if step % 8 == 0 { @expect_agreement() }
   }
 

@@ -18,6 +18,7 @@ import ./cows
 import ./database
 import ./entries
 import ./milkings
+import ./notices
 import ./tanks
 import ./transfers
 import ./treatments
@@ -51,6 +52,7 @@ claim before entries.void(_, _, _, account_id, _) inside http.run_route {
   any access.Veterinarian.admit(_, _, _) returned vet { vet.id == account_id }
     or any access.Milker.admit(_, _, _) returned milker { milker.id == account_id }
     or any access.Collector.admit(_, _, _) returned collector { collector.id == account_id }
+    or any access.notices_for(_, manager) returned _ { manager.id.account_id == account_id }
 }
 
 // Only these write to the database. So no other route can store a treatment with another period.
@@ -60,6 +62,7 @@ claim never uses Db.write except [
   transfers.record_transfer,
   cleanouts.record_cleanout,
   collections.record_collection,
+  notices.record_notice,
   entries.void,
   cows.add_cow,
   cows.correct_tag,
@@ -81,6 +84,7 @@ fn add_routes(edit router: http.Router<Identity>) {
   cleanouts.add_routes(edit router)
   transfers.add_routes(edit router)
   collections.add_routes(edit router)
+  notices.add_routes(edit router)
   router.health("/healthz", () => true)
 }
 

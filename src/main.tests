@@ -44,12 +44,13 @@ fn set_up_staff(name: Str) -> Customer {
 
   (manager, collector) = (hire("{name} manager", :manager), hire("{name} collector", :collector))
   (cow, north, south) = (new_cow(name), new_tank("{name} north"), new_tank("{name} south"))
-  for _ in 0..2 {
-    _ = farm.treat(cow, at: 0, hours: 24)
+  for round in 0..2 {
+    treatment = id_of(farm.treat(cow, at: 0, hours: 24))
     _ = farm.milk(cow, north, at: 1)
     _ = farm.pump(north, south, at: 2)
     _ = farm.clean(north, at: 3)
-    _ = dairy.collect(collector, south, at: 3)
+    notice = dairy.notify(manager, id_of(dairy.collect(collector, south, at: 3)), [treatment])
+    if round == 1 { _ = strike_out(manager, "/notices/{id_of(notice)}") }
   }
 
   _ = strike_out(farm.vet, "/treatments/{id_of(farm.treat(cow, at: 4, hours: 1))}")
@@ -73,6 +74,7 @@ fn set_up_staff(name: Str) -> Customer {
       ([manager, farm.vet, farm.milker], "select * from collection"),
       ([farm.vet, farm.milker, collector], "select account::text from account"),
       ([farm.vet, farm.milker, collector], "select * from change"),
+      ([farm.vet, farm.milker, collector], "select * from notice"),
     ],
     refused: [(collector, "POST PUT DELETE /* except /collections/*")],
   }

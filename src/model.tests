@@ -165,3 +165,16 @@ pub fn causes_of_load(entries: [Entry], tank_count: Int, collection: Entry) -> L
   supposed = entries + [Entry { ..collection, id: 0, event: :transfer(tank, tanker) }]
   tank_status(supposed, tanker, replay(supposed, tanker)[tanker]).causes
 }
+
+pub data Notice is Json { id: Int, collection_id: Int, treatment_ids: List<Int>, voided_by: Int? }
+
+// All that the server shows of a collection, beyond its Record.
+pub data Report is Json { id: Int, causes: List<Cause>, notices: List<Notice>, recall: Text }
+
+pub fn report(id: Int, causes: List<Cause>, all_notices: [Notice]) -> Report {
+  notices = all_notices.filter(notice => notice.collection_id == id)
+  standing = notices.filter(notice => notice.voided_by is none)
+  is_told = causes.all(cause => standing.any(sent => sent.treatment_ids.has(cause.treatment_id)))
+  recall = if causes.is_empty() { "none" } else if is_told { "notified" } else { "open" }
+  Report { id, causes, notices, recall }
+}
