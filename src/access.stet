@@ -298,6 +298,7 @@ pub Collections is row_ids.Table {
 }
 
 pub fn collections() -> sql.Rows<Collections> { Collections.rows().read_only() }
+pub fn standing_collections() -> sql.Rows<Collections> { collections().where("voided_at is null") }
 
 pub fn collections_for(edit tx: Tx, collector: Collector) -> Editable<Collections> {
   hold_token(edit tx, collector.by)

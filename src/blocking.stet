@@ -50,7 +50,8 @@ fn show_status(_: Reader, edit tx: Tx, id: Int) -> Status {
   Status { tank_id: id, blocked: not causes.is_empty(), causes }
 }
 
-// Finds the causes in what a tank holds now, or else in what `outflow` took from it.
+// Finds the causes in what a tank holds now, or else in what `outflow` took from it. flow.stet has
+// the same rules, for many outflows at once.
 //
 // Follows the milk backward. A row of `span` says that all that entered a tank from `since` to
 // `until`, both included, has reached the tank that was asked about. The first is that tank since

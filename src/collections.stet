@@ -32,6 +32,10 @@ pub data Collection is Json, Row {
   trail: Flat<Trail>,
 }
 
+pub fn Collection.outflow(self) -> Outflow {
+  Outflow { at: @at, recorded_at: @trail.value.recorded_at }
+}
+
 pub fn find(edit tx: Tx, id: Int) -> Collection {
   tx.find<Collection>(access.collections(), id)
     else fail error.not_found("There's no such collection.")
@@ -39,8 +43,7 @@ pub fn find(edit tx: Tx, id: Int) -> Collection {
 
 pub fn find_causes(edit tx: Tx, collection: Collection) -> List<Cause> {
   if collection.trail.value.voided_at is not none { return [] }
-  outflow = Outflow { at: collection.at, recorded_at: collection.trail.value.recorded_at }
-  blocking.find_causes(edit tx, collection.tank_id, outflow)
+  blocking.find_causes(edit tx, collection.tank_id, collection.outflow())
 }
 
 fn find_report(edit tx: Tx, take collection: Collection) -> Report {

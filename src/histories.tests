@@ -114,10 +114,32 @@ fn History.causes_of_load(self, id: Int) -> List<Cause> {
 
 fn report_shown(id: Int) -> Report { json.decode<Report>(admin().get("/collections/{id}").body) }
 
-fn History.expect_true_reports(self) {
-  for record in @collections() {
-    expect report_shown(record.id) == model.report(record.id, @causes_of_load(record.id), @notices)
+data Recalls is Json { items: List<json.RawJson>, next: Text? }
+
+// Reads the list to its end, two at a time.
+fn recalls_shown() -> List<Text> {
+  var page = json.decode<Recalls>(admin().get("/recalls?limit=2").body)
+  var listed = copy page.items
+  while page.next is some(next) {
+    expect page.items.size == 2
+    page = json.decode<Recalls>(admin().get("/recalls?limit=2&after={next}").body)
+    expect not page.items.is_empty()
+    listed.extend(page.items)
   }
+
+  listed.map(item => "{item.text()}")
+}
+
+fn History.expect_true_reports(self) {
+  var open = List<Text>()
+  for record in reverse @collections().sorted_by(each => (each.time(), each.id)) {
+    shown = admin().get("/collections/{record.id}").body
+    report = model.report(record.id, @causes_of_load(record.id), @notices)
+    expect json.decode<Report>(shown) == report
+    if report.recall == "open" { open.push(shown) }
+  }
+
+  expect recalls_shown() == open
 }
 
 // Compares all that the server says about each tank, each cow and each collection.
@@ -312,6 +334,7 @@ test "a tank names every cow of a treated herd, and every milking of one cow" {
     }
 
     for from in [1, 2] { history.record(:transfer(from, 3), hour(200)) }
+    history.record(:collection(3, "D1"), hour(200))
     history.expect_agreement()
     expect causes_of(3) == ids_up_to(150)
     expect admin().get("/tanks/2/status").int_at("causes.0.milking_ids.size") == 150
@@ -342,6 +365,7 @@ test "milk is followed down a long chain, however old its links are" {
       if from % 2 == 0 { history.record(:cleanout(from), at + 1h) }
     }
 
+    history.record(:collection(120, "D1"), hour(0))
     history.expect_agreement()
     expect causes_of(120) == [1]
 
@@ -359,6 +383,7 @@ test "one withheld source is found among many clean ones, at the same moment or 
     history.record(:milking(1, 20), hour(1))
     for from in 1..=40 { history.record(:transfer(from, 41), hour(2)) }
     for i in 0..120 { history.record(:transfer(1 + i % 19, 41), hour(3 + i)) }
+    history.record(:collection(41, "D1"), hour(200))
     history.expect_agreement()
     expect causes_of(41) == [1]
   })
@@ -408,8 +433,11 @@ test "withheld milk is never missed, in whatever order an hour's events really h
       }
     }
 
+    recalled = recalls_shown().map(item => json.decode<Report>(item))
     for i, taken in really_taken {
-      expect residues_in(report_shown(i + 1).causes).has_all(taken)
+      report = report_shown(i + 1)
+      expect residues_in(report.causes).has_all(taken)
+      expect taken.is_empty() or recalled.has(report)
     }
   })
 }

@@ -19,6 +19,7 @@ import ./database
 import ./entries
 import ./milkings
 import ./notices
+import ./recalls
 import ./tanks
 import ./transfers
 import ./treatments
@@ -85,6 +86,7 @@ fn add_routes(edit router: http.Router<Identity>) {
   transfers.add_routes(edit router)
   collections.add_routes(edit router)
   notices.add_routes(edit router)
+  recalls.add_routes(edit router)
   router.health("/healthz", () => true)
 }
 
