@@ -1,0 +1,224 @@
+import json { Json }
+import keys
+import sql
+import server/db { Schema }
+import server/scenarios { anonymous, kill, start, wait }
+import server/test_db
+import ./database
+import ./main
+import ./model
+import ./dairy {
+  Farm, admin, causes_of, fake_keys, hire, id_of, new_cow, new_tank, notify, open_farm, recall_of,
+  strike_out, with_server,
+}
+
+with scenarios, Keys, KeyChecks = fake_keys()
+
+fn small_farm() -> Farm {
+  _ = (new_cow("A12"), new_cow("B7"), new_tank("Parlor"), new_tank("Silo"))
+  Farm { ..open_farm(), collector: hire("cleo", :collector) }
+}
+
+data Listing is Json { items: List<model.Report>, next: Text? }
+
+fn listing(query: Str) -> Listing { json.decode<Listing>(admin().get("/recalls{query}").body) }
+fn recalled(query: Str = "") -> List<Int> { listing(query).items.map(report => report.id) }
+
+fn shown(id: Int) -> model.Report {
+  json.decode<model.Report>(admin().get("/collections/{id}").body)
+}
+
+// Gives a collection's recall, each cause's treatment and milkings, and its notices.
+fn summary(id: Int) -> Text {
+  report = shown(id)
+  causes = report.causes.map(cause => " {cause.treatment_id}:{cause.milking_ids}").join("")
+  "{report.recall}{causes}, notices {report.notices.map(notice => notice.id)}"
+}
+
+fn correcting(id: Int, take body: json.Writer) -> Text {
+  body.object("corrects", json.object().put("id", id).put("reason", "a slip")).finish()
+}
+
+// Three daily loads have left, and then a treatment is entered that covers the last two.
+fn farm_with_a_forgotten_treatment() -> Farm {
+  farm = small_farm()
+  for day in 0..3 {
+    _ = (farm.milk(1, 1, at: 24 * day + 5), farm.pump(1, 2, at: 24 * day + 6))
+    _ = farm.clean(1, at: 24 * day + 7)
+    load = dairy.collect(farm.keeper_of("collections"), 2, at: 24 * day + 8, load: "D{day + 1}")
+    expect load.status() == 201 and load.body.ends_with(`"causes":[],"notices":[],"recall":"none"}`)
+    _ = farm.clean(2, at: 24 * day + 9)
+  }
+
+  expect recalled().is_empty()
+  _ = farm.treat(1, at: 20, hours: 48)
+  farm
+}
+
+test "a late treatment recalls the loads that took its milk, though every tank is clear" {
+  with_server(() => {
+    farm = farm_with_a_forgotten_treatment()
+    expect causes_of(1).is_empty() and causes_of(2).is_empty() and recalled() == [3, 2]
+    expect summary(3) == "open 1:[3], notices []" and summary(2) == "open 1:[2], notices []"
+    expect summary(1) == "none, notices []"
+
+    second_page = "?limit=1&after={admin().get("/recalls?limit=1").text_at("next")}"
+    expect recalled("?limit=1") == [3] and recalled(second_page) == [2]
+    expect listing(second_page).next is none
+
+    for client in [farm.vet, farm.milker, farm.keeper_of("collections")] {
+      expect client.get("/recalls").body == admin().get("/recalls").body
+    }
+  })
+}
+
+test "a notice covers only the treatments that it names, and only while it stands" {
+  with_server(() => {
+    farm = farm_with_a_forgotten_treatment()
+    _ = notify(admin(), 2, [1])
+    expect summary(2) == "notified 1:[2], notices [1]" and recalled() == [3]
+    _ = farm.milk(1, 2, at: 31)
+    expect summary(2) == "notified 1:[2, 4], notices [1]"
+
+    _ = (farm.milk(2, 1, at: 29), farm.treat(2, at: 28, hours: 12))
+    expect summary(2) == "open 1:[2, 4] 2:[5], notices [1]"
+    expect notify(admin(), 2, [1]).status() == 201 and recall_of(2) == "open"
+    expect notify(admin(), 2, [2]).status() == 201 and recall_of(2) == "notified"
+
+    expect strike_out(admin(), "/notices/3").status() == 204
+    expect summary(2) == "open 1:[2, 4] 2:[5], notices [1, 2, 3]" and recalled() == [3, 2]
+    expect strike_out(admin(), "/notices/3").status() == 409
+  })
+}
+
+test "no earlier notice covers a corrected treatment or a corrected collection" {
+  with_server(() => {
+    farm = farm_with_a_forgotten_treatment()
+    _ = (notify(admin(), 2, [1]), notify(admin(), 3, [1]))
+    expect recalled().is_empty()
+
+    _ = farm.vet.post("/treatments", correcting(1, dairy.treatment(1, at: 20, hours: 24)))
+    expect summary(3) == "none, notices [2]" and summary(2) == "open 2:[2], notices [1]"
+    expect notify(admin(), 2, [1, 2]).status() == 409
+    expect notify(admin(), 2, [2]).status() == 201 and recall_of(2) == "notified"
+
+    collector = farm.keeper_of("collections")
+    _ = collector.post("/collections", correcting(2, dairy.collection(2, at: 32, load: "D9")))
+    expect summary(2) == "none, notices [1, 3]" and collector.get("/collections/2").contains("void")
+    expect summary(4) == "open 2:[2], notices []" and recalled() == [4]
+  })
+}
+
+test "a load takes what came at its own moment, and the latest load is listed first" {
+  with_server(() => {
+    farm = small_farm()
+    _ = (farm.treat(1, at: 0, hours: 96), farm.milk(1, 1, at: 10))
+    _ = (farm.pump(1, 2, at: 10), farm.clean(2, at: 12))
+    states = [(2, 9), (2, 10), (2, 12), (2, 13), (1, 12), (1, 15)].map(((tank, at)) => {
+      dairy.collect(farm.keeper_of("collections"), tank, at).text_at("recall")
+    })
+
+    expect states == ["none", "open", "open", "none", "open", "open"]
+    expect causes_of(1) == [1] and recalled() == [6, 5, 3, 2]
+    _ = strike_out(farm.milker, "/cleanouts/1")
+    expect recalled() == [6, 4, 5, 3, 2]
+  })
+}
+
+test "cleaning a tank doesn't clear a load that has already left it, by a fast clock" {
+  with_server(() => {
+    farm = small_farm()
+    collector = farm.keeper_of("collections")
+    _ = (farm.treat(1, at: 679, hours: 96), farm.milk(1, 1, at: 680))
+    pickup = json.object().put("tank_id", 1).put("load", "D1")
+    recorded = collector.post("/collections", pickup.put("at", Clock.now() + 40s).finish())
+    expect recorded.status() == 201 and recorded.text_at("recall") == "open"
+
+    wait(1s)
+    cleanout = json.object().put("tank_id", 1).put("at", Clock.now())
+    expect farm.milker.post("/cleanouts", cleanout.finish()).status() == 201
+    for pause in [0s, 2m] {
+      wait(pause)
+      expect causes_of(1).is_empty() and recall_of(1) == "open" and recalled() == [1]
+    }
+
+    refused = collector.post("/collections", correcting(1, pickup.put("at", Clock.now() + 61s)))
+    expect refused.status() == 400 and recalled() == [1]
+  })
+}
+
+test "no refused request changes the recalls, and nor does a restart" {
+  with_server(() => {
+    farm = farm_with_a_forgotten_treatment()
+    (collector, before) = (farm.keeper_of("collections"), admin().get("/recalls").body)
+    for client in [hire("max", :manager), farm.vet, farm.milker] {
+      expect dairy.collect(client, 2, at: 56).status() == 403
+      expect strike_out(client, "/collections/3").status() == 403
+    }
+
+    expect notify(collector, 3, [1]).status() == 403
+    expect collector.post("/cleanouts", dairy.cleanout(2, at: 55).finish()).status() == 403
+    expect collector.post("/cows", `{"tag":"C3"}`).status() == 403
+    expect anonymous().get("/recalls").status() == 401
+    expect dairy.collect(collector, 99, at: 56).status() == 404
+    expect dairy.collect(collector, 2, at: 56, load: " ").status() == 400
+
+    expect notify(admin(), 3, []).status() == 400 and notify(admin(), 3, [1, 1]).status() == 400
+    expect admin().post("/notices", dairy.notice(3, [1], told: " ").finish()).status() == 400
+    expect notify(admin(), 3, [1, 99]).status() == 409 and notify(admin(), 1, [1]).status() == 409
+    expect notify(admin(), 99, [1]).status() == 404
+    expect admin().get("/recalls").body == before
+
+    kill()
+    start([])
+    expect admin().get("/recalls").body == before
+  })
+}
+
+// Cow 1's withheld milk went from tank 1, which was then cleaned, to tank 2.
+const old_entries: List<Sql> = [
+  "insert into cow (tag, tag_key) values ('A12', 'a12')",
+  "insert into tank (name, name_key) values ('Parlor', 'parlor'), ('Silo', 'silo')",
+  "insert into treatment values (default, 1, 'Garlic', '2027-01-01Z', '2027-01-09Z', 1, now())",
+  "insert into milking values (default, 1, 1, '2027-01-02Z', 1, now())",
+  "insert into transfer values (default, 1, 2, '2027-01-03Z', 1, now())",
+  "insert into cleanout values (default, 1, '2027-01-04Z', 1, now())",
+]
+
+test "a database from before collections keeps its entries, and an old token can record one" {
+  collector: Sql = """
+    with recorded as (
+      insert into change (at, made_by, kind, subject_id) values (now(), 1, 'account_added', 2))
+    insert into account (name, role, token_hash) values ('cleo', 'collector', sha256('old token'))
+    """
+
+  steps = database.Migrations.steps[..34]
+  test_db.run(main.main, steps, inserts: old_entries + [collector], () => {
+    cleo = dairy.with_token("cleo", "old token")
+    for kind in dairy.kinds {
+      expect cleo.get("/{kind}").int_at("items.size") == if kind == "collections" { 0 } else { 1 }
+    }
+
+    expect causes_of(1).is_empty() and causes_of(2) == [1] and recalled().is_empty()
+    expect id_of(dairy.collect(cleo, 2, at: 0)) == 1 and recalled() == [1]
+  })
+}
+
+test "a page is full however many clean loads lie between the open ones, even at one moment" {
+  loads: Sql = """
+    insert into collection (tank_id, at, load, recorded_by, recorded_at)
+    select case when n in (1, 200, 201, 700, 701, 1200) then 2 else 1 end,
+      '2027-01-05Z', 'D1', 1, now()
+    from generate_series(1, 1200) n
+    """
+
+  test_db.run(main.main, database.Migrations.steps, inserts: old_entries + [loads], () => {
+    var query = "?limit=2"
+    for page in [[1200, 701], [700, 201], [200, 1]] {
+      expect recalled(query) == page
+      next = listing(query).next
+      expect (next is none) == page.has(1)
+      if next is some(cursor) { query = "?limit=2&after={cursor}" }
+    }
+  })
+}
