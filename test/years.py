@@ -14,7 +14,7 @@ ADMIN = "a token for the admin in this test"
 # night. Tanks 1 and 2 are never cleaned, and milk goes between them every hour. Each cow is treated
 # every 100 days, which withholds eight of her milkings, and has a period of 0 hours on each day.
 # Cow 2 was also withheld for a century before all of that. Tank 6 was filled by 6,000 transfers that
-# all give the same time, and has fed tank 7 as many times since.
+# all give the same time, and has fed tank 7 as many times since. Tanks 2 and 7 are collected daily.
 HISTORY = f"""
 create temporary table day as
   select n, timestamptz '2010-01-01Z' + n * interval '24h' as at from generate_series(0, {DAYS - 1}) n;
@@ -37,6 +37,8 @@ insert into transfer (from_tank_id, to_tank_id, at, recorded_by, recorded_at)
   from generate_series(1, 6000) n, generate_series(0, 1) step;
 insert into cleanout (tank_id, at, recorded_by, recorded_at)
   select 3, at + interval '23h', 1, now() from day;
+insert into collection (tank_id, at, load, recorded_by, recorded_at)
+  select tank, at + interval '22h', n, 1, now() from day, unnest(array[2, 7]) tank;
 """
 
 
@@ -77,6 +79,8 @@ def check_answers():
     assert call("/cows/2")["withheld_until"] == "2109-01-01T00:00:00.000Z"
     for path in ("/treatments", "/milkings", "/milkings?cow_id=1", "/transfers", "/cleanouts"):
         assert len(call(path)["items"]) == 100
+    recalls = call("/recalls")["items"]
+    assert [load["tank_id"] for load in recalls] == [2] * 100 and recalls[0]["causes"] == causes
 
 
 server = subprocess.Popen([os.environ["PROGRAM"]], env={**os.environ, "ADMIN_TOKEN": ADMIN})
