@@ -47,6 +47,20 @@ pub fn find_causes(edit tx: Tx, collection: Collection) -> List<Cause> {
 }
 
 fn find_report(edit tx: Tx, take collection: Collection) -> Report {
+  // A voided collection has no causes, and any other has all that the query found for its load.
+  claim if succeeds {
+    if collection.trail.value.voided_at is not none {
+      result.causes.is_empty()
+    } else {
+      any blocking.find_causes(_, tank_id, outflow) returned found {
+        tank_id == collection.tank_id
+          and outflow?.at == collection.at
+          and outflow?.recorded_at == collection.trail.value.recorded_at
+          and result.causes == found
+      }
+    }
+  }
+
   causes = find_causes(edit tx, collection)
   sent = notices.find_all(edit tx, [collection.id.value])
   Report(collection, causes, sent)

@@ -34,6 +34,15 @@ data NewNotice is Json { collection_id: Int, treatment_ids: TreatmentIds, told: 
 // A cause may be voided just after it's checked here. That needs no lock, since the outcome is the
 // same as if the notice had come first.
 fn record_notice(manager: Manager, edit tx: Tx, new: NewNotice) -> Created<Notice> {
+  // A notice can't cover a treatment before it has been found in the load.
+  claim before Tx.execute_one<Notice>(_, _) {
+    any collections.find_causes(_, _) returned found {
+      every id in new.treatment_ids {
+        any cause in found { cause.treatment_id == id }
+      }
+    }
+  }
+
   rows = access.notices_for(edit tx, manager)
   collection = collections.find(edit tx, new.collection_id)
   causes = Set.of(collections.find_causes(edit tx, collection).map(cause => cause.treatment_id))

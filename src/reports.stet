@@ -9,26 +9,26 @@ import ./notices { Notice }
 pub type Recall = not_needed | notified | open
 pub Recall is Json { not_needed as "none" }
 
-pub data Report is Json {
-  collection: Flat<Collection>,
-  causes: List<Cause>,
-  notices: List<Notice>,
-  recall: Recall,
+pub type Report {
+  pub readonly collection: Flat<Collection>,
+  pub readonly causes: List<Cause>,
+  pub readonly notices: List<Notice>,
+  pub readonly recall: Recall,
 }
+  claim (@recall is :not_needed) == @causes.is_empty()
+  // No treatment goes untold, whatever else the buyer has heard.
+  // allow(slow-guard): a report is only ever written, so this is never run.
+  claim (@recall is :open) == any cause in @causes {
+    not any notice in @notices { covers(notice, cause.treatment_id) }
+  }
+
+pub Report is Json
 
 spec fn covers(notice: Notice, treatment_id: Int) -> Bool {
   notice.trail.value.voided_at is none and notice.treatment_ids.has(treatment_id)
 }
 
-// Takes one collection's causes and notices.
-pub fn recall_of(causes: [Cause], sent: [Notice]) -> Recall {
-  claim (result is :not_needed) == causes.is_empty()
-
-  // No treatment goes untold, whatever else the buyer has heard.
-  claim (result is :open) == any cause in causes {
-    not any notice in sent { covers(notice, cause.treatment_id) }
-  }
-
+fn recall_of(causes: [Cause], sent: [Notice]) -> Recall {
   if causes.is_empty() { return :not_needed }
   named = named_treatments(sent)
   if causes.all(cause => named.has(cause.treatment_id)) { :notified } else { :open }
