@@ -1,11 +1,12 @@
 # Notes
 
 ## Open questions
-- **Should a correction keep the exception for a cleanout?** Say that a collection is dated 40
-  seconds ahead, and its tank is cleaned a second after it's recorded. Its recall is open. If its
-  docket is then corrected, with the same time, the new collection wasn't on record at the cleanout,
-  so it has no causes. A corrected transfer does the same today, and a collection's causes have to
-  be a transfer's. Until that's settled, give such a correction the true time.
+- **Should a short treatment take a cow off `GET /withheld` while a longer one still runs?** The
+  ticket takes her off when her latest treatment's period ends. Say that she was given 96 hours
+  yesterday, and 2 hours today. Her milk would then go back in three days early, against rule 1 and
+  SPEC.md. So she stays listed until her last period ends, and `withheld_until` gives that end. The
+  item's `treatment_id`, `medicine` and `given_at` are still her latest treatment's. Should it also
+  name the treatment that keeps her out?
 
 ## Rules that must always hold
 1. A cow stays withheld until her last period ends. A new treatment never shortens her wait.
@@ -30,6 +31,8 @@
     named each treatment that caused it, however old it is, however late the entries came, and
     whatever was cleaned afterward. No other collection is listed.
 11. No collection or notice ever changes a tank's status or a cow's wait.
+12. The list of withheld cows never shows a cow twice, or by a voided treatment.
+13. Correcting only a load's docket never changes its causes.
 
 ## Other rules
 - A period includes the moment that the medicine is given, and not the moment that it ends. So a
@@ -39,6 +42,12 @@
   all the way.
 - A cleanout never stops a transfer or a collection that was already on record when it was done,
   even if a fast clock dated that later.
+- A correction of a transfer or a collection that keeps its time, and the tank that the milk left,
+  counts as on record from when the entry that it corrects did, through any number of them. Any
+  other correction, and any that an older version recorded, counts from its own `recorded_at`.
+- `GET /withheld` lists the cows that `GET /cows/:id` calls withheld, with the same
+  `withheld_until`. Each is shown by her standing treatment with the latest `given_at`, and then the
+  higher id, even if that one's period is over or is 0 hours.
 - A transfer never clears its source, even if it emptied it. Only a cleanout does.
 - Every entry has to give its time. Otherwise a cleanout that was sent late could clear a tank.
 - An entry may be any amount late, back to the year 0 in UTC.
