@@ -131,6 +131,10 @@ pub fn strike_out(client: TestClient, entry: Str) -> Reply {
   client.post("{entry}/void", `{"reason":"a slip"}`)
 }
 
+pub fn correcting(id: Int, take body: json.Writer) -> Text {
+  body.object("corrects", json.object().put("id", id).put("reason", "a slip")).finish()
+}
+
 pub const kinds: List<Text> = ["treatments", "milkings", "transfers", "cleanouts", "collections"]
 
 // Each entry has the id 1. Cow 1 is still withheld, tank 1 has been cleaned, and tank 2 is blocked.

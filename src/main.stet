@@ -23,6 +23,7 @@ import ./recalls
 import ./tanks
 import ./transfers
 import ./treatments
+import ./withheld
 
 // Every route but the health check asks for a token.
 claim before http.Router.adds(_, route, _) {
@@ -87,6 +88,7 @@ fn add_routes(edit router: http.Router<Identity>) {
   collections.add_routes(edit router)
   notices.add_routes(edit router)
   recalls.add_routes(edit router)
+  withheld.add_routes(edit router)
   router.health("/healthz", () => true)
 }
 

@@ -8,8 +8,8 @@ import ./database
 import ./main
 import ./model
 import ./dairy {
-  Farm, admin, causes_of, fake_keys, hire, id_of, new_cow, new_tank, notify, open_farm, recall_of,
-  strike_out, with_server,
+  Farm, admin, causes_of, correcting, fake_keys, hire, id_of, new_cow, new_tank, notify, open_farm,
+  recall_of, strike_out, with_server,
 }
 
 with scenarios, Keys, KeyChecks = fake_keys()
@@ -33,10 +33,6 @@ fn summary(id: Int) -> Text {
   report = shown(id)
   causes = report.causes.map(cause => " {cause.treatment_id}:{cause.milking_ids}").join("")
   "{report.recall}{causes}, notices {report.notices.map(notice => notice.id)}"
-}
-
-fn correcting(id: Int, take body: json.Writer) -> Text {
-  body.object("corrects", json.object().put("id", id).put("reason", "a slip")).finish()
 }
 
 // Three daily loads have left, and then a treatment is entered that covers the last two.
