@@ -4,7 +4,9 @@ import keys
 import random
 import server/scenarios { TestClient, move_clock }
 import ./dairy { admin, causes_of, fake_keys, hire, hour, id_of, new_cow, new_tank, with_server }
-import ./model { Cause, CowStatus, Entry, Event, Notice, Record, Report, Residue, TankStatus }
+import ./model {
+  Cause, CowStatus, Entry, Event, Notice, Record, Report, Residue, TankStatus, WithheldCow,
+}
 
 with scenarios, Keys, KeyChecks = fake_keys()
 
@@ -114,20 +116,24 @@ fn History.causes_of_load(self, id: Int) -> List<Cause> {
 
 fn report_shown(id: Int) -> Report { json.decode<Report>(admin().get("/collections/{id}").body) }
 
-data Recalls is Json { items: List<json.RawJson>, next: Text? }
+data Listing is Json { items: List<json.RawJson>, next: Text? }
 
-// Reads the list to its end, two at a time.
-fn recalls_shown() -> List<Text> {
-  var page = json.decode<Recalls>(admin().get("/recalls?limit=2").body)
+// Reads a list to its end, two at a time.
+fn items_shown(path: Str) -> List<Text> {
+  var page = json.decode<Listing>(admin().get("{path}?limit=2").body)
   var listed = copy page.items
   while page.next is some(next) {
     expect page.items.size == 2
-    page = json.decode<Recalls>(admin().get("/recalls?limit=2&after={next}").body)
+    page = json.decode<Listing>(admin().get("{path}?limit=2&after={next}").body)
     expect not page.items.is_empty()
     listed.extend(page.items)
   }
 
   listed.map(item => "{item.text()}")
+}
+
+fn withheld_shown() -> List<WithheldCow> {
+  items_shown("/withheld").map(item => json.decode_strict<WithheldCow>(item))
 }
 
 fn History.expect_true_reports(self) {
@@ -139,7 +145,7 @@ fn History.expect_true_reports(self) {
     if report.recall == "open" { open.push(shown) }
   }
 
-  expect recalls_shown() == open
+  expect items_shown("/recalls") == open
 }
 
 // Compares all that the server says about each tank, each cow and each collection.
@@ -155,6 +161,7 @@ fn History.expect_agreement(self) {
     expect shown == model.cow_status(@standing, cow, Clock.now())
   }
 
+  expect withheld_shown() == model.withheld_cows(@standing, Clock.now())
   @expect_true_reports()
 }
 
@@ -433,7 +440,7 @@ test "withheld milk is never missed, in whatever order an hour's events really h
       }
     }
 
-    recalled = recalls_shown().map(item => json.decode<Report>(item))
+    recalled = items_shown("/recalls").map(item => json.decode<Report>(item))
     for i, taken in really_taken {
       report = report_shown(i + 1)
       expect residues_in(report.causes).has_all(taken)
@@ -473,6 +480,7 @@ test "no new entry shortens a cow's wait, and none but its own cleanout clears a
 
       expect wait_shown(1) >= wait
       wait = wait_shown(1)
+      expect (withheld_shown().first()?.withheld_until else Moment.epoch()) == wait
       for tank in 1..=3 {
         shown = residues_shown(tank)
         expect event == :cleanout(tank) or shown.has_all(residues[tank])

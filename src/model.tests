@@ -64,6 +64,34 @@ pub fn cow_status(entries: [Entry], cow: Int, now: Moment) -> CowStatus {
   CowStatus { id: cow, tag: tag_of(cow), withheld, withheld_until }
 }
 
+pub data WithheldCow is Json {
+  cow_id: Int,
+  cow_tag: Text,
+  treatment_id: Int,
+  medicine: Text,
+  given_at: Moment,
+  withheld_until: Moment,
+}
+
+pub fn withheld_cows(entries: [Entry], now: Moment) -> List<WithheldCow> {
+  // Each of a cow's treatments takes the place of the one before it.
+  var listed = Map<Int, WithheldCow>()
+  for entry in entries.sorted_by(each => (each.at, each.id)) {
+    :treatment(cow, medicine, _) = entry.event else continue
+    withheld_until = cow_status(entries, cow, now).withheld_until else continue
+    listed[cow] = WithheldCow {
+      cow_id: cow,
+      cow_tag: tag_of(cow),
+      treatment_id: entry.id,
+      medicine,
+      given_at: entry.at,
+      withheld_until,
+    }
+  }
+
+  listed.values().sorted_by(item => item.cow_id)
+}
+
 // ## Tanks
 
 pub data Residue { treatment: Int, milking: Int }

@@ -77,6 +77,9 @@ def check_answers():
         assert call(f"/tanks/{tank}/status")["blocked"] is False
     assert call("/cows/1")["withheld"] is False
     assert call("/cows/2")["withheld_until"] == "2109-01-01T00:00:00.000Z"
+    [cow] = call("/withheld")["items"]
+    assert (cow["cow_id"], cow["medicine"]) == (2, "Vitamins")
+    assert cow["withheld_until"] == "2109-01-01T00:00:00.000Z"
     for path in ("/treatments", "/milkings", "/milkings?cow_id=1", "/transfers", "/cleanouts"):
         assert len(call(path)["items"]) == 100
     recalls = call("/recalls")["items"]
