@@ -30,8 +30,9 @@ pub Cause is row_ids.Searchable {
   skip medicine
 }
 
-// When a transfer or a collection took milk from a tank, and when that was recorded.
-pub data Outflow { at: Moment, recorded_at: Moment }
+// When a transfer or a collection took milk from a tank, and when it counts as on record from. For
+// a correction, that may be before it was recorded.
+pub data Outflow { at: Moment, on_record_since: Moment }
 
 data Status is Json { tank_id: Int, blocked: Bool, causes: List<Cause> }
 
@@ -76,14 +77,14 @@ pub fn find_causes(edit tx: Tx, tank_id: Int, outflow: Outflow? = none) -> List<
   // Postgres would spend half a second compiling this query, which usually runs in a few ms.
   _ = tx.one<Text>("select set_config('jit', 'off', true)")
 
-  (at, recorded_at) = (outflow?.at, outflow?.recorded_at)
+  (at, on_record_since) = (outflow?.at, outflow?.on_record_since)
   tx.all<Cause>("""
     with recursive span (tank_id, since, until) as (
       select {tank_id}::bigint, coalesce(max(cleanout.at), '-infinity'),
         least({at}, 'infinity'::timestamptz)
       from {access.standing_cleanouts()}
       where cleanout.tank_id = {tank_id}
-        and cleanout.at < least({at}, {recorded_at}, 'infinity'::timestamptz)
+        and cleanout.at < least({at}, {on_record_since}, 'infinity'::timestamptz)
       union
       select earlier.tank_id, earlier.since, earlier.until
       from span
@@ -93,7 +94,8 @@ pub fn find_causes(edit tx: Tx, tank_id: Int, outflow: Outflow? = none) -> List<
         cross join lateral (
           select max(cleanout.at) as at from {access.standing_cleanouts()}
           where cleanout.tank_id = transfer.from_tank_id
-            and cleanout.at < least(transfer.at, transfer.recorded_at)
+            and cleanout.at
+              < least(transfer.at, coalesce(transfer.on_record_since, transfer.recorded_at))
         ) cleaned
         where transfer.to_tank_id = span.tank_id and transfer.at = span.until
         union all (

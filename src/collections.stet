@@ -24,16 +24,20 @@ pub fn add_routes(edit router: http.Router<Identity>) {
   router.query("GET /collections/:id", show_collection)
 }
 
-pub data Collection is Json, Row {
+pub data Collection is Row {
   id: Id<Collections>,
   tank_id: Int,
   at: Moment,
   load: Text,
   trail: Flat<Trail>,
+  on_record_since: Moment? = none,  // if that isn't when it was recorded
 }
 
+pub Collection is Json { skip on_record_since }
+pub Collection is row_ids.Searchable { skip on_record_since }
+
 pub fn Collection.outflow(self) -> Outflow {
-  Outflow { at: @at, recorded_at: @trail.value.recorded_at }
+  Outflow { at: @at, on_record_since: @on_record_since else @trail.value.recorded_at }
 }
 
 pub fn find(edit tx: Tx, id: Int) -> Collection {
@@ -55,7 +59,8 @@ fn find_report(edit tx: Tx, take collection: Collection) -> Report {
       any blocking.find_causes(_, tank_id, outflow) returned found {
         tank_id == collection.tank_id
           and outflow?.at == collection.at
-          and outflow?.recorded_at == collection.trail.value.recorded_at
+          and outflow?.on_record_since
+            == (collection.on_record_since else collection.trail.value.recorded_at)
           and result.causes == found
       }
     }
@@ -73,13 +78,20 @@ fn record_collection(collector: Collector, edit tx: Tx, new: NewCollection) -> C
   tanks.must_exist(edit tx, new.tank_id)
 
   rows = access.collections_for(edit tx, collector)
+  var on_record_since: Moment? = none
   if new.corrects is some(mistake) {
     entries.void(edit tx, rows, mistake.id, collector.id, mistake.reason)
+
+    // If the same milk left, a cleanout that didn't stop the mistake mustn't stop its correction.
+    replaced = find(edit tx, mistake.id)
+    if replaced.tank_id == new.tank_id and replaced.at == new.at {
+      on_record_since = replaced.outflow().on_record_since
+    }
   }
 
   added = row.required(tx.execute_one<Collection>("""
-    insert into {rows} (tank_id, at, load, recorded_by, recorded_at)
-    values ({new.tank_id}, {new.at}, {new.load}, {collector.id}, {now})
+    insert into {rows} (tank_id, at, load, recorded_by, recorded_at, on_record_since)
+    values ({new.tank_id}, {new.at}, {new.load}, {collector.id}, {now}, {on_record_since})
     returning *
     """))
 

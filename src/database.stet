@@ -306,5 +306,33 @@ pub Migrations is db.Schema {
         """,
     ),
     db_rules.on_delete("notice_is_kept", "notice", "false"),
+    // Only a correction has `on_record_since`. If it's null, the entry counts from `recorded_at`.
+    db.step("add_transfer_on_record_since", "alter table transfer add on_record_since timestamptz"),
+    db_rules.on_update(
+      "transfer_is_only_voided_2",
+      "transfer",
+      """
+        old.voided_at is null and
+        (new.id, new.from_tank_id, new.to_tank_id, new.at, new.recorded_by, new.recorded_at) =
+        (old.id, old.from_tank_id, old.to_tank_id, old.at, old.recorded_by, old.recorded_at) and
+        new.on_record_since is not distinct from old.on_record_since
+        """,
+    ),
+    db_rules.drop("transfer_is_only_voided"),
+    db.step(
+      "add_collection_on_record_since",
+      "alter table collection add on_record_since timestamptz",
+    ),
+    db_rules.on_update(
+      "collection_is_only_voided_2",
+      "collection",
+      """
+        old.voided_at is null and
+        (new.id, new.tank_id, new.at, new.load, new.recorded_by, new.recorded_at) =
+        (old.id, old.tank_id, old.at, old.load, old.recorded_by, old.recorded_at) and
+        new.on_record_since is not distinct from old.on_record_since
+        """,
+    ),
+    db_rules.drop("collection_is_only_voided"),
   ]
 }

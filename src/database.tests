@@ -71,9 +71,9 @@ const rewrites: List<List<Sql>> = [
     "withheld_until = given_at",
   ],
   ["cow_id = 2", "tank_id = 3", "at = at - interval '1s'"],
-  ["from_tank_id = 3", "to_tank_id = 3", "at = at - interval '1s'"],
+  ["from_tank_id = 3", "to_tank_id = 3", "at = at - interval '1s'", "on_record_since = at"],
   ["tank_id = 3", "at = at - interval '1s'"],
-  ["tank_id = 3", "at = at - interval '1s'", "load = 'D2'"],
+  ["tank_id = 3", "at = at - interval '1s'", "load = 'D2'", "on_record_since = at"],
   ["collection_id = 2", "treatment_ids = array[1, 2]", "told = 'Nobody'"],
 ]
 

@@ -41,7 +41,8 @@ pub fn load(edit tx: Tx) -> Flow {
     order by milked.at
     """)
   transfers = tx.all<Transfer>("""
-    select from_tank_id, to_tank_id, at, recorded_at from {access.standing_transfers()} order by at
+    select from_tank_id, to_tank_id, at, coalesce(on_record_since, recorded_at) as on_record_since
+    from {access.standing_transfers()} order by at
     """)
   cleanouts = tx.all<Cleanout>("select tank_id, at from {access.standing_cleanouts()} order by at")
 
@@ -84,7 +85,7 @@ pub fn Flow.causes_of(self, tank_id: Int, outflow: Outflow) -> List<Cause> {
 }
 
 // Follows the milk backward. An outflow takes all that entered its tank since the last cleanout
-// that came before it, and before it was recorded. A residue may be returned more than once.
+// that came before it, and before it was on record. A residue may be returned more than once.
 fn Flow.trace(self, tank_id: Int, outflow: Outflow) -> List<Residue> {
   var found = List<Residue>(), pending: List<(Int, Outflow)> = [(tank_id, outflow)]
 
@@ -93,7 +94,7 @@ fn Flow.trace(self, tank_id: Int, outflow: Outflow) -> List<Residue> {
   var followed = Map<(Int, Int), Moment>()
   while pending.pop() is some((id, taken)) {
     tank = @tanks.get(id) else continue
-    cleanouts = tank.cleaned_at.partition_point(at => at < min(taken.at, taken.recorded_at))
+    cleanouts = tank.cleaned_at.partition_point(at => at < min(taken.at, taken.on_record_since))
     var since = tank.cleaned_at[..cleanouts].last()
     if followed.get((id, cleanouts)) is some(until) {
       if until >= taken.at { continue }

@@ -71,7 +71,7 @@ fn History.send(edit self, event: Event, at: Moment, take body: json.Writer) {
   keeper = @keeper_of(event)
   created = keeper.client.post(path_of(event), body.finish())
   recorded_at = json.decode<Moment>(created.json_at("recorded_at"))
-  entry = Entry { id: id_of(created), at, recorded_at, event }
+  entry = Entry { id: id_of(created), at, on_record_since: recorded_at, event }
   record = model.record_of(entry, keeper.id)
   expect json.decode<Record>(created.body) == record
   expect created.is_time_near("recorded_at", 0s)
@@ -105,6 +105,8 @@ fn History.correct(edit self, index: Int, event: Event, at: Moment) {
   (mistake, reason) = @strike(index)
   corrects = json.object().put("id", mistake.id).put("reason", reason)
   @send(event, at, body_of(event, at).object("corrects", corrects))
+  last = @standing.size - 1
+  @standing[last] = model.as_correction(@standing[last], mistake)
 }
 
 fn History.collections(self) -> List<Record> { @records.get("/collections") else [] }

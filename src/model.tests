@@ -9,7 +9,22 @@ pub type Event =
   | cleanout(tank: Int)
   | collection(tank: Int, load: Text)
 
-pub data Entry { id: Int, at: Moment, recorded_at: Moment, event: Event }
+pub data Entry { id: Int, at: Moment, on_record_since: Moment, event: Event }
+
+// Returns the tank that the milk left.
+pub fn source_of(event: Event) -> Int? {
+  match event {
+    :transfer(tank, _) | :collection(tank, _) => tank
+    else => none
+  }
+}
+
+// Returns the entry as it counts, given that it corrects `mistake`.
+pub fn as_correction(entry: Entry, mistake: Entry) -> Entry {
+  source = source_of(entry.event) else return entry
+  if entry.at != mistake.at or source_of(mistake.event) != source { return entry }
+  Entry { ..entry, on_record_since: mistake.on_record_since }
+}
 
 pub fn tag_of(cow: Int) -> Text { "Cow {cow}" }
 
@@ -119,7 +134,7 @@ pub fn replay(entries: [Entry], tank_count: Int) -> Contents {
 
     // A transfer that's on record may have taken its milk at any moment since.
     for entry in entries {
-      if entry.event is :transfer(from, _) and entry.recorded_at <= moment < entry.at {
+      if entry.event is :transfer(from, _) and entry.on_record_since <= moment < entry.at {
         in_pipe.get_or_insert(entry.id, Set()).add_all(held[from])
       }
     }

@@ -143,6 +143,91 @@ test "cleaning a tank doesn't clear a load that has already left it, by a fast c
   })
 }
 
+fn loading(tank: Int, at: Moment, load: Str) -> json.Writer {
+  json.object().put("tank_id", tank).put("at", at).put("load", load)
+}
+
+fn pumping(from: Int, to: Int, at: Moment) -> json.Writer {
+  json.object().put("from_tank_id", from).put("to_tank_id", to).put("at", at)
+}
+
+// Tank 1 of three has cow 1's withheld milk.
+fn farm_with_a_blocked_tank() -> Farm {
+  (farm, _) = (small_farm(), new_tank("Spare"))
+  _ = (farm.treat(1, at: 679, hours: 96), farm.milk(1, 1, at: 680))
+  farm
+}
+
+// The tank is cleaned a second from now, by a true clock, and then two minutes pass.
+fn Farm.clean_promptly(self, tank: Int) {
+  wait(1s)
+  cleanout = json.object().put("tank_id", tank).put("at", Clock.now())
+  expect @milker.post("/cleanouts", cleanout.finish()).status() == 201
+  wait(2m)
+}
+
+test "a fast clock's load stays open however often its docket is corrected, until its time is" {
+  with_server(() => {
+    (farm, at) = (farm_with_a_blocked_tank(), Clock.now() + 40s)
+    collector = farm.keeper_of("collections")
+    _ = collector.post("/collections", loading(1, at, "D1").finish())
+    farm.clean_promptly(1)
+    for id in 2..=3 {
+      reply = collector.post("/collections", correcting(id - 1, loading(1, at, "D{id}")))
+      expect reply.is_time_near("recorded_at", 0s) and not reply.contains("on_record_since")
+      expect reply.body == admin().get("/collections/{id}").body
+      expect summary(id) == "open 1:[1], notices []" and recalled() == [id]
+      wait(2m)
+    }
+
+    kill()
+    start([])
+    expect recalled() == [3]
+
+    moved = collector.post("/collections", correcting(3, loading(1, at + 1m, "D3")))
+    expect moved.text_at("recall") == "none" and recalled().is_empty()
+
+    // That one was a new entry, so going back to the first time makes another.
+    moved_back = collector.post("/collections", correcting(4, loading(1, at, "D3")))
+    expect moved_back.text_at("recall") == "none" and recalled().is_empty()
+  })
+}
+
+test "a fast clock's transfer takes its milk to each corrected destination, and to the load there" {
+  with_server(() => {
+    (farm, at) = (farm_with_a_blocked_tank(), Clock.now() + 40s)
+    _ = farm.milker.post("/transfers", pumping(1, 2, at).finish())
+    farm.clean_promptly(1)
+    _ = farm.keeper_of("collections").post("/collections", loading(3, Clock.now(), "D1").finish())
+    expect causes_of(2) == [1] and recalled().is_empty()
+
+    for i, to in [3, 2, 3] {
+      reply = farm.milker.post("/transfers", correcting(i + 1, pumping(1, to, at)))
+      expect reply.is_time_near("recorded_at", 0s)
+      expect [1, 2, 3].filter(tank => not causes_of(tank).is_empty()) == [to]
+      expect causes_of(to) == [1] and recalled().has(1) == (to == 3)
+      expect admin().get("/tanks/{to}/status").json_at("causes.0.milking_ids") == "[1]"
+    }
+
+    expect farm.milker.post("/transfers", correcting(4, pumping(1, 3, at + 1us))).status() == 201
+    expect causes_of(3).is_empty() and recalled().is_empty()
+  })
+}
+
+test "a correction of the tank that the milk left is a new entry" {
+  with_server(() => {
+    (farm, at) = (farm_with_a_blocked_tank(), Clock.now() + 40s)
+    collector = farm.keeper_of("collections")
+    _ = collector.post("/collections", loading(2, at, "D1").finish())
+    _ = farm.milker.post("/transfers", pumping(2, 3, at).finish())
+    farm.clean_promptly(1)
+
+    load = collector.post("/collections", correcting(1, loading(1, at, "D1")))
+    expect farm.milker.post("/transfers", correcting(1, pumping(1, 3, at))).status() == 201
+    expect load.text_at("recall") == "none" and recalled().is_empty() and causes_of(3).is_empty()
+  })
+}
+
 test "no refused request changes the recalls, and nor does a restart" {
   with_server(() => {
     farm = farm_with_a_forgotten_treatment()
@@ -197,6 +282,38 @@ test "a database from before collections keeps its entries, and an old token can
 
     expect causes_of(1).is_empty() and causes_of(2) == [1] and recalled().is_empty()
     expect id_of(dairy.collect(cleo, 2, at: 0)) == 1 and recalled() == [1]
+  })
+}
+
+// Collection 1 was on record when tank 2 was cleaned. Collection 2 and transfer 2 were too, but an
+// older version then corrected each of them, and kept its tank and its time.
+const old_corrections: List<Sql> = [
+  "insert into cleanout values (default, 2, '2027-01-31 23:59:21Z', 1, now())",
+  """
+    insert into collection values
+      (default, 2, '2027-02-01Z', 'D1', 1, '2027-01-31 23:59:20Z', null, null, null),
+      (default, 2, '2027-02-01Z', 'D2', 1, '2027-01-31 23:59:20Z', 1, now(), 'a slip'),
+      (default, 2, '2027-02-01Z', 'D3', 1, now(), null, null, null)
+    """,
+  """
+    insert into transfer values
+      (default, 2, 1, '2027-02-01Z', 1, '2027-01-31 23:59:20Z', 1, now(), 'a slip'),
+      (default, 2, 1, '2027-02-01Z', 1, now(), null, null, null)
+    """,
+]
+
+test "an older version's corrections stay as they are, and a new docket changes no old load" {
+  steps = database.Migrations.steps[..40]
+  test_db.run(main.main, steps, inserts: old_entries + old_corrections, () => {
+    expect causes_of(1).is_empty() and recalled() == [1]
+
+    collector = hire("cleo", :collector)
+    for (id, recall) in [(1, "open"), (3, "none")] {
+      body = correcting(id, dairy.collection(2, at: 0, load: "D9"))
+      expect collector.post("/collections", body).text_at("recall") == recall
+    }
+
+    expect recalled() == [4]
   })
 }
 
