@@ -195,12 +195,16 @@ fn any_period(edit rng: random.Rng, given_at: Moment, moments: [Moment]) -> Int 
   min((end - given_at).seconds().abs() / 3600 + rng.below(2), 876_600)
 }
 
+fn History.any_tank_but(self, tank: Int, edit rng: random.Rng) -> Int {
+  1 + (tank + rng.below(@tank_count - 1)) % @tank_count
+}
+
 fn History.any_event(self, edit rng: random.Rng, at: Moment, moments: [Moment]) -> Event {
   (cow, tank) = (1 + rng.below(@cow_count), 1 + rng.below(@tank_count))
   match rng.below(11) {
     0..=1 => :treatment(cow, "Medicine {rng.below(1000)}", any_period(edit rng, at, moments))
     2..=4 => :milking(cow, tank)
-    5..=8 => :transfer(tank, 1 + (tank + rng.below(@tank_count - 1)) % @tank_count)
+    5..=8 => :transfer(tank, @any_tank_but(tank, edit rng))
     else => :cleanout(tank)
   }
 }
@@ -306,6 +310,49 @@ test "the server agrees with a plain replay of entries from clocks that are fast
       history.play_at_random(edit rng, moments_around_now())
       move_clock(30s)
       history.expect_agreement()
+    }
+  })
+}
+
+// Each tank gets withheld milk. Transfers and collections are dated by fast clocks, and tanks are
+// cleaned by a true one, so many of those cleanouts seem to come before milk that had already left.
+fn History.clean_behind_fast_clocks(edit self, edit rng: random.Rng) {
+  @record(:treatment(1, "Penicillin", 96), hour(680))
+  for tank in 1..=@tank_count { @record(:milking(1, tank), hour(680)) }
+  for _ in 0..6 {
+    (from, at) = (1 + rng.below(@tank_count), Clock.now() + 20s * rng.below(4))
+    @record(:transfer(from, @any_tank_but(from, edit rng)), at)
+    @record(:collection(1 + rng.below(@tank_count), "D1"), at)
+    move_clock(1s)
+    @record(:cleanout(1 + rng.below(@tank_count)), Clock.now())
+  }
+}
+
+test "the server agrees with a plain replay of fast clocks' entries, corrected again and again" (
+  seed: u32,
+) {
+  set_time_limit(5m)
+  with_server(() => {
+    var history = History(cow_count: 1, tank_count: 3), rng = random.new(seed)
+    history.clean_behind_fast_clocks(edit rng)
+    for step in 1..=24 {
+      move_clock(5s)
+      history.shift = rng.below(2)
+
+      // Most of the corrections keep the time, and most keep the tank that the milk left.
+      kind = if rng.below(2) == 0 { Event.transfer(1, 2) } else { Event.collection(1, "D1") }
+      index = history.any_like(kind, edit rng) else panic("there are six of each")
+      mistake = history.standing[index]
+      source = model.source_of(mistake.event) else panic("both kinds have one")
+      from = if rng.below(6) == 0 { history.any_tank_but(source, edit rng) } else { source }
+      at = if rng.below(6) == 0 { mistake.at + 1us } else { mistake.at }
+      event = match kind {
+        :transfer(_, _) => Event.transfer(from, history.any_tank_but(from, edit rng))
+        else => Event.collection(from, "D{step}")
+      }
+
+      history.correct(index, event, at)
+      if step % 4 == 0 { history.expect_agreement() }
     }
   })
 }
@@ -488,6 +535,29 @@ test "no new entry shortens a cow's wait, and none but its own cleanout clears a
         expect event == :cleanout(tank) or shown.has_all(residues[tank])
         residues[tank] = shown
       }
+    }
+  })
+}
+
+test "correcting only a load's docket never changes its causes, or hides it from the recalls" (
+  seed: u32,
+) {
+  set_time_limit(5m)
+  with_server(() => {
+    var history = History(cow_count: 1, tank_count: 3), rng = random.new(seed)
+    history.clean_behind_fast_clocks(edit rng)
+    for step in 1..=12 {
+      move_clock(10s * rng.below(3))
+      index = history.any_like(:collection(1, "D1"), edit rng) else panic("there are six")
+      mistake = history.standing[index]
+      :collection(tank, _) = mistake.event else panic("that isn't a collection")
+      before = report_shown(mistake.id)
+
+      history.correct(index, :collection(tank, "D{step}"), mistake.at)
+      after = report_shown(history.collections().size)
+      recalled = items_shown("/recalls").map(item => json.decode<Report>(item))
+      expect after.causes == before.causes
+      expect recalled.has(after) == not before.causes.is_empty()
     }
   })
 }

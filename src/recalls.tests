@@ -1,6 +1,7 @@
 import json { Json }
 import keys
 import sql
+import tasks
 import server/db { Schema }
 import server/scenarios { anonymous, kill, start, wait }
 import server/test_db
@@ -190,6 +191,27 @@ test "a fast clock's load stays open however often its docket is corrected, unti
     // That one was a new entry, so going back to the first time makes another.
     moved_back = collector.post("/collections", correcting(4, loading(1, at, "D3")))
     expect moved_back.text_at("recall") == "none" and recalled().is_empty()
+  })
+}
+
+test "a fast clock's load is always listed once while two collectors correct its docket" {
+  set_time_limit(5m)
+  with_server(() => {
+    (farm, at) = (farm_with_a_blocked_tank(), Clock.now() + 40s)
+    collectors = [farm.keeper_of("collections"), hire("cole", :collector)]
+    _ = collectors[0].post("/collections", loading(1, at, "D1").finish())
+    farm.clean_promptly(1)
+    statuses = simulate(only: [], () => tasks.map_index(3, i => {
+      if i < 2 {
+        return collectors[i].post("/collections", correcting(1, loading(1, at, "D2"))).status()
+      }
+
+      for _ in 0..4 { expect recalled().size == 1 }
+      200
+    }))
+
+    expect statuses.sorted() == [200, 201, 409]
+    expect recalled() == [2] and summary(2) == "open 1:[1], notices []"
   })
 }
 
