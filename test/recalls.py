@@ -112,6 +112,16 @@ try:
     named = [cause["treatment_id"] for cause in latest["causes"]]
     call("/notices", {"collection_id": 1000, "treatment_ids": named, "told": "\U0001F404" * 200})
     assert [load["id"] for load in call("/recalls")["items"]] == list(range(999, 899, -1))
+
+    # A new docket keeps all of those causes, and so does a transfer that's entered again.
+    milker = call("/accounts", {"name": "Milo", "role": "milker"})["token"]
+    collector = call("/accounts", {"name": "Cleo", "role": "collector"})["token"]
+    [transfer] = call("/transfers?limit=1")["items"]
+    again = {field: transfer[field] for field in ("from_tank_id", "to_tank_id", "at")}
+    call("/transfers", {**again, "corrects": {"id": transfer["id"], "reason": "a slip"}}, milker)
+    docket = {"tank_id": 2, "at": latest["at"], "load": "E999"}
+    load = call("/collections", {**docket, "corrects": {"id": 1000, "reason": "a slip"}}, collector)
+    assert load["causes"] == latest["causes"] and call("/recalls")["items"][0] == load
 finally:
     server.terminate()
     server.wait()
