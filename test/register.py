@@ -1,5 +1,7 @@
 """Helpers for scripts that fill the built server's database, and time its recalls."""
+import concurrent.futures
 import contextlib
+import fcntl
 import json
 import os
 import subprocess
@@ -36,14 +38,28 @@ def treat_on_first_day(cow, hours):
     return call("/treatments", {**dose, "withhold_hours": hours}, hire("veterinarian"))["id"]
 
 
+@contextlib.contextmanager
+def turn():
+    """Scripts run side by side, and one's crowd of callers mustn't slow another's timed call."""
+    with open(__file__) as lock:
+        fcntl.flock(lock, fcntl.LOCK_EX)
+        yield
+
+
 def recalls(seconds, query=""):
     """Returns a page's loads, which have to come within that many seconds."""
-    began = time.monotonic()
-    loads = call(f"/recalls{query}")["items"]
-    taken = time.monotonic() - began
+    with turn():
+        began = time.monotonic()
+        loads = call(f"/recalls{query}")["items"]
+        taken = time.monotonic() - began
     print(f"{taken:6.3f}s /recalls{query}")
     assert taken < seconds
     return loads
+
+
+def recalls_at_once(callers, calls):
+    with turn(), concurrent.futures.ThreadPoolExecutor(callers) as crowd:
+        return list(crowd.map(lambda _: call("/recalls")["items"], range(calls)))
 
 
 def causes_of(load):
