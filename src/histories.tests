@@ -277,6 +277,16 @@ test "the server agrees with a plain replay of a busy day" (seed: u32) {
   })
 }
 
+// A cleanout a microsecond after an outflow ends the same span in flow.stet.
+test "the server agrees with a plain replay of entries in consecutive microseconds" (seed: u32) {
+  set_time_limit(5m)
+  with_server(() => {
+    var history = History(cow_count: 1, tank_count: 3), rng = random.new(seed)
+    history.record(:treatment(1, "Penicillin", 1), hour(680))
+    history.play_at_random(edit rng, List.filled_by(6, i => hour(680) + 1us * i))
+  })
+}
+
 test "the server agrees with a plain replay of entries microseconds or centuries apart" (
   seed: u32,
 ) {

@@ -1,15 +1,13 @@
 // The loads whose buyers still have to be told. Nothing about that is stored, so a late, corrected
 // or voided entry counts at once.
-import error
-import tasks
-import server/db { Page, PageRequest, Tx }
+import server/db { Page, Tx }
 import server/http
 import server/verbs { Verbs }
 import ./access { Identity, Reader }
 import ./collections { Collection }
-import ./flow
+import ./flow { Flow }
 import ./inputs { Paging }
-import ./notices
+import ./notices { Notice }
 import ./reports { Report }
 
 pub fn add_routes(edit router: http.Router<Identity>) { router.query("GET /recalls", list_recalls) }
@@ -19,41 +17,42 @@ fn list_recalls(_: Reader, edit tx: Tx, paging: Paging) -> Page<Report> {
     every report in result.items { report.recall is :open }
   }
 
-  wanted = paging.page()
-  var open = find_open(edit tx, wanted)
+  milk = flow.load(edit tx)
+  open_ids = find_open(edit tx, milk)
+  rows = access.collections().where("id = any({open_ids})")
+  page = tx.page<Collection>(rows, "at desc, id desc", paging.page())
 
-  // Paging through just the open ones gives a `next` only if there's one more.
-  ids = open.map(report => report.collection.value.id.value)
-  rows = access.collections().where("id = any({ids})")
-  next = tx.page<Collection>(rows, "at desc, id desc", wanted).next
-  open.truncate(wanted.limit)
-  Page { items: open, next }
+  ids = page.items.map(collection => collection.id.value)
+  sent = notices_by_collection(edit tx, ids)
+  var items = List<Report>()
+  for i, causes in take milk.causes_of(edit tx, ids) {
+    report = Report(page.items[i], causes, sent.get(ids[i]) else [])
+    if report.recall is not :open { panic("a load with an untold treatment is open") }
+    items.push(report)
+  }
+
+  Page { items, next: page.next }
 }
 
+// The notices of this many loads are in memory at once.
 const batch_size = 500
 
-// Stops when it has one more than the page needs, or else at the oldest collection.
-fn find_open(edit tx: Tx, wanted: PageRequest) -> List<Report> {
-  claim if succeeds {
-    every report in result { report.recall is :open }
-  }
-
-  milk = flow.load(edit tx)
-  var open = List<Report>(), request = PageRequest { after: wanted.after, limit: batch_size }
-  loop {
-    batch = tx.page<Collection>(access.standing_collections(), "at desc, id desc", request)
-    ids = batch.items.map(collection => collection.id.value)
-    sent = notices.find_all(edit tx, ids).group_by(notice => notice.collection_id)
-    for collection in batch.items {
-      if not tasks.yield_now() { fail error.new(504, code: "timed_out") }
-
-      causes = milk.causes_of(collection.tank_id, collection.outflow())
-      report = Report(collection, causes, sent.get(collection.id.value) else [])
-      if report.recall is :open { open.push(report) }
-      if open.size > wanted.limit { return open }
+// Returns the id of every load that has a treatment which no standing notice names.
+fn find_open(edit tx: Tx, milk: Flow) -> List<Int> {
+  var open = List<Int>(), sent = Map<Int, List<Notice>>()
+  milk.each_load((position, treatments) => {
+    if position % batch_size == 0 {
+      sent = notices_by_collection(edit tx, milk.load_ids[position..].first_items(batch_size))
     }
 
-    if batch.next is none { return open }
-    request.after = batch.next
-  }
+    id = milk.load_ids[position]
+    named = reports.named_treatments(sent.get(id) else [])
+    if treatments.iter().any(treatment_id => not named.has(treatment_id)) { open.push(id) }
+  })
+
+  open
+}
+
+fn notices_by_collection(edit tx: Tx, ids: [Int]) -> Map<Int, List<Notice>> {
+  notices.find_all(edit tx, ids).group_by(notice => notice.collection_id)
 }

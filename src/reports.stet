@@ -34,7 +34,7 @@ fn recall_of(causes: [Cause], sent: [Notice]) -> Recall {
   if causes.all(cause => named.has(cause.treatment_id)) { :notified } else { :open }
 }
 
-fn named_treatments(sent: [Notice]) -> Set<Int> {
+pub fn named_treatments(sent: [Notice]) -> Set<Int> {
   claim every id: Int {
     result.has(id) == any notice in sent { covers(notice, id) }
   }
