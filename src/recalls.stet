@@ -10,7 +10,14 @@ import ./inputs { Paging }
 import ./notices { Notice }
 import ./reports { Report }
 
-pub fn add_routes(edit router: http.Router<Identity>) { router.query("GET /recalls", list_recalls) }
+// The time limit is the default. But unless the route names it, only two calls on a core may
+// compute for longer than `cpu` in all, and the rest get 500. With it, `cpu` only limits each
+// stretch, such as sorting a million spans.
+const limits = http.Options { time_limit: 30s, cpu: 2s }
+
+pub fn add_routes(edit router: http.Router<Identity>) {
+  router.with(limits, group => group.query("GET /recalls", list_recalls))
+}
 
 fn list_recalls(_: Reader, edit tx: Tx, paging: Paging) -> Page<Report> {
   claim if succeeds {
