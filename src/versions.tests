@@ -9,6 +9,7 @@ import ./dairy {
   admin, causes_of, correcting, fake_keys, hire, new_cow, new_tank, open_farm, with_server,
 }
 import ./database { Migrations }
+import ./main
 
 with scenarios, Keys, KeyChecks = fake_keys()
 
@@ -51,5 +52,18 @@ test "no version that would clear a tank after a fast clock's corrections starts
 
     start([])
     expect causes_of(3) == [1] and admin().get("/recalls").text_at("items.0.load") == "D2"
+  })
+}
+
+type Previous {}
+Previous is Schema { steps = copy Migrations.steps[..Migrations.steps.size - 1] }
+
+// Every earlier version lacks the last migration, so this fails when one is added that doesn't
+// block a rollback.
+test "once this version has run on a database, only this one starts on it" {
+  had_run = each(0, 23, 34, 40, 46, Migrations.steps.size - 1)
+  test_db.run(main.main, Migrations.steps[..had_run], () => {
+    expect refusal<Previous>().contains("rollback")
+    expect refusal<Migrations>() == ""
   })
 }
