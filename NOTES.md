@@ -33,6 +33,7 @@
 11. No collection or notice ever changes a tank's status or a cow's wait.
 12. The list of withheld cows never shows a cow twice, or by a voided treatment.
 13. Correcting only a load's docket never changes its causes.
+14. Once a version has run on a database, no earlier one starts on it.
 
 ## Other rules
 - A period includes the moment that the medicine is given, and not the moment that it ends. So a

@@ -334,5 +334,7 @@ pub Migrations is db.Schema {
         """,
     ),
     db_rules.drop("collection_is_only_voided"),
+    // A build that doesn't know `on_record_since` would call a blocked tank clear.
+    db.step("refuse_older_builds", "select 1 as refuse_older_builds").block_rollback(),
   ]
 }
