@@ -49,3 +49,15 @@ test "a Turkish tag in another case doesn't make a second cow or tank" {
     expect kind.labels() == ["IŞIK", "İnci", "Isik"]
   })
 }
+
+test "a joiner doesn't make a second cow or tank" {
+  kind = each(Kind.all)
+  with_server(() => {
+    typed: List<Text> = ["۱۲", "१२", "گل\u{200c}ها"]
+    for label in typed { expect kind.add(label).status() == 201 }
+    for i, label in ["۱\u{200c}۲", "१\u{200d}२", "گلها"] { kind.expect_taken(label, by: i + 1) }
+
+    expect kind.add("A\u{200d}12").status() == 400
+    expect kind.rename(2, "گلها").status() == 409 and kind.labels() == typed
+  })
+}
