@@ -1,8 +1,16 @@
 // Cows' tags and tanks' names, which are compared by the same rules.
 import json { Json }
 import keys
+import random
+import sql
+import tasks
+import unicode
+import server/db { Schema }
 import server/scenarios { Reply, TestClient }
-import ./dairy { admin, fake_keys, with_server }
+import server/test_db
+import ./dairy { admin, causes_of, fake_keys, hire, with_server }
+import ./database
+import ./main
 
 with scenarios, Keys, KeyChecks = fake_keys()
 
@@ -59,5 +67,144 @@ test "a joiner doesn't make a second cow or tank" {
 
     expect kind.add("A\u{200d}12").status() == 400
     expect kind.rename(2, "گلها").status() == 409 and kind.labels() == typed
+  })
+}
+
+// ## An older version's cows and tanks
+
+// Starts the server on the tables of a version that compared only `unicode.name_key`. It has a cow
+// and a tank with each of the labels.
+fn with_upgraded_server(labels: [Text], entries: List<Sql> = [], scene: fn()) {
+  var inserts = List<Sql>()
+  for label in labels {
+    key = unicode.name_key(label)
+    inserts.push("insert into cow (tag, tag_key) values ({label}, {key})")
+    inserts.push("insert into tank (name, name_key) values ({label}, {key})")
+  }
+
+  test_db.run(main.main, database.Migrations.steps[..46], inserts: inserts + entries, scene)
+}
+
+test "an upgrade keeps cows and tanks that now match, until a manager renames one" {
+  kind = each(Kind.all)
+  typed: List<Text> = ["Işık", "IŞIK", "İnci"]
+  entries: List<Sql> = [
+    "insert into treatment values (default, 1, 'Garlic', '2027-02-01Z', '2027-04-01Z', 1, now())",
+    "insert into milking values (default, 1, 1, '2027-02-02Z', 1, now())",
+  ]
+
+  with_upgraded_server(typed, entries, () => {
+    expect kind.labels() == typed and admin().get("/changes").json_at("items") == "[]"
+    expect [1, 2].map(id => admin().get("/cows/{id}").json_at("withheld")) == ["true", "false"]
+    expect causes_of(1) == [1] and causes_of(2).is_empty()
+    expect cows_found_by("işik") == [1, 2] and cows_found_by("inci") == [3]
+    expect kind.add("işik").status() == 409 and kind.add("inci").status() == 409
+
+    // Even her own tag is refused, while it matches another's.
+    expect kind.rename(1, "Işık").status() == 409 and kind.rename(1, "B1").status() == 200
+    kind.expect_taken("işik", by: 2)
+    expect admin().get("/changes").int_at("items.size") == 1
+  })
+}
+
+// The first versions accepted a joiner anywhere.
+test "a cow whose old tag has a joiner that's now refused is found without it" {
+  with_upgraded_server(["A\u{200d}12", "\u{200c} B7"], () => {
+    for i, tag in ["a12", "b7"] { Kind.cow.expect_taken(tag, by: i + 1) }
+  })
+}
+
+// ## Any spelling at all
+
+// Each row has ways to type one thing, and no two rows are the same thing.
+const spellings: List<List<Text>> = [
+  ["i", "I", "İ", "ı", "I\u{307}", "i\u{307}", "ı\u{307}", "İ\u{307}"],
+  ["í", "Í", "i\u{301}", "ı\u{301}", "İ\u{301}"],
+  ["ị", "Ị", "ı\u{323}", "İ\u{323}"],
+  ["z", "Z"],
+  ["ż", "Ż", "Z\u{307}"],
+  ["ß", "SS", "ẞ"],
+  ["۱۲", "۱\u{200c}۲", "۱\u{200d}۲"],
+  ["१२", "१\u{200c}२", "१\u{200d}२"],
+]
+
+// `rows` says what was meant, by the rows of `spellings`.
+data Label { rows: List<Int>, typed: Text }
+
+fn any_label(edit rng: random.Rng) -> Label {
+  rows = [rng.below(spellings.size)] + List.filled(rng.below(2), 0)
+  parts = rows.map(row => spellings[row][rng.below(spellings[row].size)])
+  Label { rows, typed: " ".repeat(rng.below(2)) + parts.join("") }
+}
+
+test "a label is taken, and finds a cow, exactly when it spells what one on record does" (
+  seed: u32,
+) {
+  set_time_limit(5m)
+  kind = each(Kind.all)
+  var rng = random.new(seed)
+  drawn = List.filled_by(8, _ => any_label(edit rng))
+  old_labels = Map.of(drawn, label => (unicode.name_key(label.typed), label)).values()
+  attempts = List.filled_by(16, _ => (any_label(edit rng), rng.below(2 * old_labels.size)))
+
+  with_upgraded_server(old_labels.map(label => label.typed), () => {
+    var on_record = Map.of_pairs(List.filled_by(old_labels.size, i => (i + 1, old_labels[i])))
+    for (label, choice) in attempts {
+      matches = on_record.keys().filter(id => on_record[id].rows == label.rows)
+      if kind == :cow { expect cows_found_by(label.typed) == matches }
+
+      // Half of the attempts are renames.
+      renamed = if choice < old_labels.size { some(choice + 1) } else { none }
+      reply = if renamed is some(id) { kind.rename(id, label.typed) } else { kind.add(label.typed) }
+      if matches.any(id => id != renamed) {
+        expect reply.status() == 409
+      } else {
+        on_record[reply.int_at("id")] = label
+      }
+
+      expect kind.labels() == on_record.values().map(each => each.typed)
+    }
+  })
+}
+
+// Turkish and Azerbaijani are the only languages that pair capitals in their own way.
+fn in_turkish_capitals(text: Str) -> Text { unicode.upper(text.replace("i", "İ")) }
+fn in_turkish_small_letters(text: Str) -> Text { unicode.lower(text.replace("I", "ı")) }
+
+test "no letter of any alphabet makes a second cow by changing its case" {
+  characters = List.filled_by(0x20000, code => u32(code)).filter_map(code => Char.of(code))
+  letters = characters.filter(c => unicode.lower_char(c) != unicode.upper_char(c))
+  with_server(() => {
+    for chunk in letters.filter(c => unicode.is_letter(c)).chunks(60) {
+      tag = chunk.map(c => "{c}").join("")
+      id = Kind.cow.add(tag).int_at("id")
+      for other in [
+        unicode.upper(tag),
+        unicode.lower(tag),
+        in_turkish_capitals(tag),
+        in_turkish_small_letters(tag),
+      ] {
+        expect cows_found_by(other) == [id]
+      }
+    }
+  })
+}
+
+test "when callers race to add or rename to one label's spellings, exactly one gets it" {
+  set_time_limit(5m)
+  (kind, renames) = (each(Kind.all), each(0, 1, 3))
+  with_server(() => {
+    // One account's writes take turns, so a race needs several.
+    managers = [hire("max", :manager), hire("ann", :manager), admin()]
+    for label in ["A", "B", "C"] { _ = kind.add(label) }
+    typed: List<Text> = ["Işık", "IŞIK", "İşık"]
+    statuses = simulate(only: [], () => tasks.map_index(3, i => {
+      (label, by) = (typed[i], managers[i])
+      (if i < renames { kind.rename(i + 1, label, by) } else { kind.add(label, by) }).status()
+    }))
+
+    winner = statuses.find_where(status => status < 300) else panic("nobody got it")
+    expect statuses.count(status => status == 409) == 2
+    expect kind.labels().filter(label => typed.has(label)) == [typed[winner]]
   })
 }
