@@ -34,6 +34,8 @@
 12. The list of withheld cows never shows a cow twice, or by a voided treatment.
 13. Correcting only a load's docket never changes its causes.
 14. Once a version has run on a database, no earlier one starts on it.
+15. No cow or tank is added or renamed so that it matches another, even when callers race.
+16. No upgrade merges, renames or loses a cow or a tank.
 
 ## Other rules
 - A period includes the moment that the medicine is given, and not the moment that it ends. So a
@@ -58,8 +60,11 @@
   other entries. One person is enough, and a manager's own token can't.
 - Voiding can't be undone, and a second try gets 409. Record the entry again instead.
 - Voiding or correcting a treatment is the only way to shorten a cow's wait.
-- Cows' tags, and tanks' names, are unique regardless of case and of spaces at either end. A new
-  one gets 400 if it has an invisible character, or any but an ordinary space inside it.
+- A new tag or tank's name gets 400 if it has an invisible character, or any but an ordinary space
+  inside it. The two joiners are the exception, inside a Persian or Indic word or number.
+- While two older cows' tags match, renaming either to the tag that she already has gets 409. The
+  same goes for tanks.
+- When tags are compared, a dot above an i is part of the letter, however it's typed.
 - Names, tags, medicines, dockets and `told` have up to 200 characters, and reasons up to 2,000.
 - Accounts, cows and tanks are never deleted, and an account's name and role never change.
 - Ending a token waits for a write that it's making. A read that has begun may still be answered.

@@ -1,5 +1,5 @@
-// The herd. Tags are unique however they're capitalized or padded: if "a12" and "A12 " were two
-// cows, a treatment of one wouldn't withhold the milk of the other.
+// The herd. The database refuses a tag that matches another by its `label_key`: if "a12" and "A12 "
+// were two cows, a treatment of one wouldn't withhold the milk of the other.
 import error
 import json { Json }
 import sql { Row }
@@ -11,6 +11,7 @@ import server/row_ids { Id }
 import server/verbs { Verbs }
 import ./access { Cows, Identity, Manager, Reader, Worker }
 import ./changes
+import ./database
 import ./inputs { Label, Name, Paging }
 import ./withholding
 
@@ -34,7 +35,7 @@ fn add_cow(worker: Worker, edit tx: Tx, new: NewCow) -> Created<Cow> {
   Created(added else fail error.conflict("Another cow has that tag."))
 }
 
-// If another cow has the tag, the unique key makes the reply a 409.
+// If another cow's tag matches, the database makes the reply a 409.
 fn correct_tag(manager: Manager, edit tx: Tx, id: Int, new: NewCow) -> Cow {
   rows = access.cows_to_rename(edit tx, manager)
   before = error.found(tx.find_for_update<Cow>(rows, id))
@@ -51,7 +52,13 @@ data Filter is http.Query { tag: Name? = none }
 
 fn list_cows(_: Reader, filter: Filter, paging: Paging) -> Page<Cow> {
   var rows = access.cows()
-  if filter.tag is some(tag) { rows = rows.where("tag_key = {unicode.name_key(tag)}") }
+  if filter.tag is some(tag) {
+    rows = rows.where("""
+      label_key = (
+        select {database.label_key} from (select {unicode.name_key(tag)}::text) typed (name_key))
+      """)
+  }
+
   db.page<Cow>(rows, "id", paging.page())
 }
 

@@ -1,7 +1,20 @@
 // The tables.
+import sql
 import server/db
 import server/db_rules
 import server/idempotency_sql
+
+// Two tags, or two tanks' names, match if this is the same for both. It takes a `name_key` from
+// `unicode.name_key`, drops its joiners, and makes ı and İ an i. An İ has become an i and a dot by
+// then, and any marks below the letter come between those.
+//
+// It's SQL so that old rows, new rows and searches all have it from one place. It's also part of a
+// migration, so a new rule needs a new constant.
+pub const label_key: Sql = """
+  btrim(regexp_replace(
+    normalize(translate(name_key, 'ı\u{200c}\u{200d}', 'i'), nfd),
+    '(?<=i[\u{316}-\u{33c}]*)\u{307}+', '', 'g'))
+  """
 
 pub type Migrations {}
 
@@ -336,5 +349,63 @@ pub Migrations is db.Schema {
     db_rules.drop("collection_is_only_voided"),
     // A build that doesn't know `on_record_since` would call a blocked tank clear.
     db.step("refuse_older_builds", "select 1 as refuse_older_builds").block_rollback(),
+    db.step(
+      "create_label_key_of",
+      "create function label_key_of(name_key text) returns text immutable return {label_key}",
+    ),
+    // Filling in the key isn't a rename, so the rule that would ask for a record is off meanwhile.
+    db.step(
+      "add_cow_label_key",
+      """
+        alter table cow add label_key text;
+        alter table cow disable trigger user;
+        update cow set label_key = label_key_of(tag_key);
+        alter table cow enable trigger user;
+        create index cow_by_label on cow (label_key, id);
+        create function set_cow_label_key() returns trigger language plpgsql
+          as 'begin new.label_key = label_key_of(new.tag_key); return new; end';
+        create trigger set_label_key before insert or update on cow
+          for each row execute function set_cow_label_key()
+        """,
+    ),
+    db.step(
+      "add_tank_label_key",
+      """
+        alter table tank add label_key text;
+        alter table tank disable trigger user;
+        update tank set label_key = label_key_of(name_key);
+        alter table tank enable trigger user;
+        create index tank_by_label on tank (label_key, id);
+        create function set_tank_label_key() returns trigger language plpgsql
+          as 'begin new.label_key = label_key_of(new.name_key); return new; end';
+        create trigger set_label_key before insert or update on tank
+          for each row execute function set_tank_label_key()
+        """,
+    ),
+    // These can't be unique indexes, since older rows that match each other have to stay.
+    db_rules.on_insert(
+      "new_cow_matches_no_other",
+      "cow",
+      "not exists (select 1 from cow where cow.label_key = new.label_key and cow.id <> new.id)",
+      message: "Another cow has that tag.",
+    ),
+    db_rules.on_update(
+      "renamed_cow_matches_no_other",
+      "cow",
+      "not exists (select 1 from cow where cow.label_key = new.label_key and cow.id <> new.id)",
+      message: "Another cow has that tag.",
+    ),
+    db_rules.on_insert(
+      "new_tank_matches_no_other",
+      "tank",
+      "not exists (select 1 from tank where tank.label_key = new.label_key and tank.id <> new.id)",
+      message: "Another tank has that name.",
+    ),
+    db_rules.on_update(
+      "renamed_tank_matches_no_other",
+      "tank",
+      "not exists (select 1 from tank where tank.label_key = new.label_key and tank.id <> new.id)",
+      message: "Another tank has that name.",
+    ).block_rollback(),
   ]
 }

@@ -1,4 +1,4 @@
-// Anything that holds milk. Names are unique however they're capitalized or padded.
+// Anything that holds milk. The database refuses a name that matches another, as it does a tag.
 import error
 import json { Json }
 import sql { Row }
@@ -31,7 +31,7 @@ fn add_tank(worker: Worker, edit tx: Tx, new: NewTank) -> Created<Tank> {
   Created(added else fail error.conflict("Another tank has that name."))
 }
 
-// If another tank has the name, the unique key makes the reply a 409.
+// If another tank's name matches, the database makes the reply a 409.
 fn correct_name(manager: Manager, edit tx: Tx, id: Int, new: NewTank) -> Tank {
   rows = access.tanks_to_rename(edit tx, manager)
   before = error.found(tx.find_for_update<Tank>(rows, id))
