@@ -47,6 +47,8 @@ pub fn load(edit tx: Tx) -> Flow {
 
   spans = cut_into_spans(cleanouts, transfers, loads)
   sources = link(spans, transfers, loads)
+
+  // allow(slow-guard): it checks each load once.
   is_collected = sources.reached(List.filled_by(loads.size, i => spans.size + i))
   collected = List.filled_by(spans.size, span => span).filter(span => is_collected[span])
   found = tx.all<Milked>("""
@@ -216,6 +218,8 @@ pub fn Flow.each_load(self, visit: fn(Int, BitSet) fails error.Error) {
 // Returns the causes of each of these standing collections.
 pub fn Flow.causes_of(self, edit tx: Tx, load_ids: [Int]) -> List<List<Cause>> {
   places = load_ids.map(id => @spans.size + (@load_ids.find(id) else panic("that load stands")))
+
+  // allow(slow-guard): it checks each load of the page once.
   is_taken = @sources.reached(places)
   wanted = @milked_in.keys().filter(span => is_taken[span]).sorted()
   treatment_ids = Set.of(wanted.flat_map(span => @milked_in[span]))
