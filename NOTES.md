@@ -1,13 +1,5 @@
 # Notes
 
-## Open questions
-- **Should a short treatment take a cow off `GET /withheld` while a longer one still runs?** The
-  ticket takes her off when her latest treatment's period ends. Say that she was given 96 hours
-  yesterday, and 2 hours today. Her milk would then go back in three days early, against rule 1 and
-  SPEC.md. So she stays listed until her last period ends, and `withheld_until` gives that end. The
-  item's `treatment_id`, `medicine` and `given_at` are still her latest treatment's. Should it also
-  name the treatment that keeps her out?
-
 ## Rules that must always hold
 1. A cow stays withheld until her last period ends. A new treatment never shortens her wait.
 2. A tank that a withheld cow's milk has reached, directly or through any chain of transfers, is
@@ -29,7 +21,8 @@
    token.
 10. A standing collection that took withheld milk is listed for recall until a standing notice has
     named each treatment that caused it, however old it is, however late the entries came, and
-    whatever was cleaned afterward. No other collection is listed.
+    whatever was cleaned afterward. No other collection is listed. Each is shown just as
+    `GET /collections/:id` shows it.
 11. No collection or notice ever changes a tank's status or a cow's wait.
 12. The list of withheld cows never shows a cow twice, or by a voided treatment.
 13. Correcting only a load's docket never changes its causes.
@@ -49,8 +42,9 @@
   counts as on record from when the entry that it corrects did, through any number of them. Any
   other correction, and any that an older version recorded, counts from its own `recorded_at`.
 - `GET /withheld` lists the cows that `GET /cows/:id` calls withheld, with the same
-  `withheld_until`. Each is shown by her standing treatment with the latest `given_at`, and then the
-  higher id, even if that one's period is over or is 0 hours.
+  `withheld_until`, so a cow stays listed until her last period ends. Each is shown by her standing
+  treatment with the latest `given_at`, and then the higher id, even if that one's period is over or
+  is 0 hours. Her item names no second treatment, even if an earlier one is what keeps her out.
 - A transfer never clears its source, even if it emptied it. Only a cleanout does.
 - Every entry has to give its time. Otherwise a cleanout that was sent late could clear a tank.
 - An entry may be any amount late, back to the year 0 in UTC.
