@@ -58,6 +58,19 @@ test "a manager who replaces or revokes a token is on record, which only manager
   })
 }
 
+test "a revocation's retry isn't on record, and doesn't end a token that was issued since" {
+  with_server(() => {
+    (farm, manager) = (dairy.open_farm(), admin().with_header("idempotency-key", "k"))
+    expect manager.delete("/accounts/3/token").status() == 204
+    milker = with_token("milo", admin().post("/accounts/3/token", "").text_at("token"))
+    before = admin().get("/changes").body
+
+    expect manager.delete("/accounts/3/token").status() == 204
+    expect admin().get("/changes").body == before
+    expect milker.get("/cows").status() == 200 and farm.milker.get("/cows").status() == 401
+  })
+}
+
 fn rename_cow(manager: TestClient, id: Int, tag: Str) -> Int {
   manager.put("/cows/{id}", json.object().put("tag", tag).finish()).status()
 }

@@ -58,6 +58,24 @@ test "a Turkish tag in another case doesn't make a second cow or tank" {
   })
 }
 
+test "adding any match gets the same refusal, and a refused rename isn't on record" {
+  (kind, refusal) = each(
+    (Kind.cow, `{"error":"Another cow has that tag."}`),
+    (Kind.tank, `{"error":"Another tank has that name."}`),
+  )
+
+  with_server(() => {
+    for label in ["A12", "Kır"] { expect kind.add(label).status() == 201 }
+    for label in ["kır", "KIR", "Kir"] {
+      added = kind.add(label)
+      expect added.status() == 409 and added.body == refusal
+      expect kind.rename(1, label).status() == 409
+    }
+
+    expect admin().get("/changes").json_at("items") == "[]"
+  })
+}
+
 test "a joiner doesn't make a second cow or tank" {
   kind = each(Kind.all)
   with_server(() => {

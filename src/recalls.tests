@@ -106,6 +106,46 @@ test "no earlier notice covers a corrected treatment or a corrected collection" 
   })
 }
 
+test "a retry shows a load as it was, and the load itself follows a late treatment and a new tag" {
+  with_server(() => {
+    farm = small_farm()
+    collector = farm.keeper_of("collections").with_header("idempotency-key", "k")
+    _ = farm.milk(1, 1, at: 5)
+    first = dairy.collect(collector, 1, at: 8)
+    _ = farm.treat(1, at: 0, hours: 96)
+    retry = dairy.collect(collector, 1, at: 8)
+    expect first.text_at("recall") == "none" and retry.status() == 201 and retry.body == first.body
+    expect admin().get("/collections").int_at("items.size") == 1
+    expect recall_of(1) == "open" and recalled() == [1]
+
+    _ = (notify(admin(), 1, [1]), admin().put("/cows/1", `{"tag":"Z99"}`))
+    expect recall_of(1) == "notified" and recalled().is_empty()
+    for path in ["/collections/1", "/tanks/1/status"] {
+      expect admin().get(path).text_at("causes.0.cow_tag") == "Z99"
+    }
+
+    _ = strike_out(admin(), "/notices/1")
+    expect recalled() == [1]
+      and admin().get("/recalls").text_at("items.0.causes.0.cow_tag") == "Z99"
+  })
+}
+
+test "milk that's carried between two silos opens each load, until both are clean at once" {
+  with_server(() => {
+    farm = small_farm()
+    collector = farm.keeper_of("collections")
+    _ = (farm.treat(1, at: 0, hours: 6), farm.milk(1, 1, at: 5))
+    _ = (dairy.collect(collector, 1, at: 8), farm.pump(1, 2, at: 9), farm.clean(1, at: 10))
+    _ = (dairy.collect(collector, 2, at: 11), farm.pump(2, 1, at: 12), farm.clean(2, at: 13))
+    _ = dairy.collect(collector, 1, at: 14)
+    expect recalled() == [3, 2, 1] and causes_of(1) == [1] and causes_of(2).is_empty()
+
+    _ = (farm.clean(1, at: 15), farm.pump(1, 2, at: 16))
+    expect dairy.collect(collector, 2, at: 17).text_at("recall") == "none"
+    expect recalled() == [3, 2, 1] and causes_of(1).is_empty() and causes_of(2).is_empty()
+  })
+}
+
 test "a load takes what came at its own moment, and the latest load is listed first" {
   with_server(() => {
     farm = small_farm()

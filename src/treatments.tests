@@ -57,6 +57,26 @@ test "a treatment needs a known cow, a time that isn't far ahead and a period of
   })
 }
 
+test "a medicine and a reason are limited by their characters, and a time may have an offset" {
+  with_server(() => {
+    (farm, cow) = (open_farm(), new_cow("A12"))
+    dose = json.object()
+      .put("cow_id", cow)
+      .put("given_at", "2026-01-01T05:30:00+05:30")
+      .put("withhold_hours", 96)
+    refused = farm.vet.post("/treatments", dose.put("medicine", "é".repeat(201)).finish())
+    kept = farm.vet.post("/treatments", dose.put("medicine", "é".repeat(200)).finish())
+    expect refused.status() == 400 and kept.status() == 201
+    expect kept.text_at("given_at") == "2026-01-01T00:00:00.000Z"
+    expect kept.text_at("withheld_until") == "2026-01-05T00:00:00.000Z"
+
+    for (size, status) in [(2001, 400), (2000, 204)] {
+      voiding = json.object().put("reason", "é".repeat(size))
+      expect farm.vet.post("/treatments/1/void", voiding.finish()).status() == status
+    }
+  })
+}
+
 test "only a veterinarian records a treatment" {
   with_server(() => {
     body = dairy.treatment(new_cow("A12"), at: 0, hours: 1).finish()
