@@ -7,6 +7,7 @@ import server/http
 import server/row_ids
 import server/verbs { Verbs }
 import ./access { Identity, Reader }
+import ./outflows { Outflow }
 import ./tanks
 
 pub fn add_routes(edit router: http.Router<Identity>) {
@@ -30,9 +31,8 @@ pub Cause is row_ids.Searchable {
   skip medicine
 }
 
-// When a transfer or a collection took milk from a tank, and when it counts as on record from. For
-// a correction, that may be before it was recorded.
-pub data Outflow { at: Moment, on_record_since: Moment }
+// The milk that's in a tank now, or that a transfer or a collection took from one.
+pub type Milk = in_tank(id: Int) | taken_by(Outflow)
 
 data Status is Json { tank_id: Int, blocked: Bool, causes: List<Cause> }
 
@@ -41,18 +41,17 @@ fn show_status(_: Reader, edit tx: Tx, id: Int) -> Status {
 
   // The reply has all that the query found for this tank, and nothing else.
   claim if succeeds {
-    result.tank_id == id and any find_causes(_, tank_id, outflow) returned found {
-      tank_id == id and outflow is none and result.causes == found
+    result.tank_id == id and any find_causes(_, milk) returned found {
+      milk == :in_tank(id) and result.causes == found
     }
   }
 
   tanks.must_exist(edit tx, id)
-  causes = find_causes(edit tx, id)
+  causes = find_causes(edit tx, :in_tank(id))
   Status { tank_id: id, blocked: not causes.is_empty(), causes }
 }
 
-// Finds the causes in what a tank holds now, or else in what `outflow` took from it. flow.stet has
-// the same rules, for many outflows at once.
+// Finds the causes in some milk. flow.stet has the same rules, for every load at once.
 //
 // Follows the milk backward. A row of `span` says that all that entered a tank from `since` to
 // `until`, both included, has reached the tank that was asked about. The first is that tank since
@@ -69,7 +68,7 @@ fn show_status(_: Reader, edit tx: Tx, id: Int) -> Status {
 // milking in any span, and keeps those of their milkings that fall in one. `offset 0` makes
 // Postgres join in that order, and `between` on a tank's id keeps it from searching every tank's
 // milkings.
-pub fn find_causes(edit tx: Tx, tank_id: Int, outflow: Outflow? = none) -> List<Cause> {
+pub fn find_causes(edit tx: Tx, milk: Milk) -> List<Cause> {
   claim if succeeds {
     any Tx.all<Cause>(_, _) returned rows { result == rows }
   }
@@ -77,7 +76,11 @@ pub fn find_causes(edit tx: Tx, tank_id: Int, outflow: Outflow? = none) -> List<
   // Postgres would spend half a second compiling this query, which usually runs in a few ms.
   _ = tx.one<Text>("select set_config('jit', 'off', true)")
 
-  (at, on_record_since) = (outflow?.at, outflow?.on_record_since)
+  (tank_id, at, on_record_since): (Int, Moment?, Moment?) = match milk {
+    :in_tank(id) => (id, none, none)
+    :taken_by(outflow) => (outflow.tank_id, outflow.at, outflow.on_record_since)
+  }
+
   tx.all<Cause>("""
     with recursive span (tank_id, since, until) as (
       select {tank_id}::bigint, coalesce(max(cleanout.at), '-infinity'),
@@ -89,15 +92,14 @@ pub fn find_causes(edit tx: Tx, tank_id: Int, outflow: Outflow? = none) -> List<
       select earlier.tank_id, earlier.since, earlier.until
       from span
       cross join lateral (
-        select transfer.from_tank_id, coalesce(cleaned.at, '-infinity'), transfer.at
-        from {access.standing_transfers()}
+        select outflow.tank_id, coalesce(cleaned.at, '-infinity'), outflow.at
+        from {outflows.of_transfers(access.standing_transfers())} outflow
         cross join lateral (
           select max(cleanout.at) as at from {access.standing_cleanouts()}
-          where cleanout.tank_id = transfer.from_tank_id
-            and cleanout.at
-              < least(transfer.at, coalesce(transfer.on_record_since, transfer.recorded_at))
+          where cleanout.tank_id = outflow.tank_id
+            and cleanout.at < least(outflow.at, outflow.on_record_since)
         ) cleaned
-        where transfer.to_tank_id = span.tank_id and transfer.at = span.until
+        where outflow.to_tank_id = span.tank_id and outflow.at = span.until
         union all (
           select span.tank_id, span.since, transfer.at from {access.standing_transfers()}
           where transfer.to_tank_id = span.tank_id

@@ -268,7 +268,7 @@ test "a status reads only a few rows for each entry, whatever shape the history 
       // These tables are so small that Postgres wouldn't always bother with an index.
       _ = tx.one<Text>("select set_config('enable_seqscan', 'off', true)")
       before = rows_read_so_far(edit tx)
-      _ = find_causes(edit tx, 2)
+      _ = find_causes(edit tx, :in_tank(2))
       (entries, rows_read_so_far(edit tx) - before)
     })
 

@@ -10,10 +10,11 @@ import server/row
 import server/row_ids { Id }
 import server/verbs { Verbs }
 import ./access { Collections, Collector, Identity, Reader }
-import ./blocking { Cause, Outflow }
+import ./blocking { Cause }
 import ./entries { Correction, Trail, Voiding }
 import ./inputs { Name, Paging }
 import ./notices
+import ./outflows { Outflow }
 import ./reports { Report }
 import ./tanks
 
@@ -24,20 +25,21 @@ pub fn add_routes(edit router: http.Router<Identity>) {
   router.query("GET /collections/:id", show_collection)
 }
 
-pub data Collection is Row {
+pub data Collection {
   id: Id<Collections>,
   tank_id: Int,
   at: Moment,
   load: Text,
   trail: Flat<Trail>,
-  on_record_since: Moment? = none,  // if that isn't when it was recorded
+  inherited_time: Moment? = none,  // Read this through `outflow`.
 }
 
-pub Collection is Json { skip on_record_since }
-pub Collection is row_ids.Searchable { skip on_record_since }
+pub Collection is Row { inherited_time as "on_record_since" }
+pub Collection is Json { skip inherited_time }
+pub Collection is row_ids.Searchable { skip inherited_time }
 
 pub fn Collection.outflow(self) -> Outflow {
-  Outflow { at: @at, on_record_since: @on_record_since else @trail.value.recorded_at }
+  Outflow(@tank_id, @at, @trail.value.recorded_at, @inherited_time)
 }
 
 pub fn find(edit tx: Tx, id: Int) -> Collection {
@@ -47,7 +49,7 @@ pub fn find(edit tx: Tx, id: Int) -> Collection {
 
 pub fn find_causes(edit tx: Tx, collection: Collection) -> List<Cause> {
   if collection.trail.value.voided_at is not none { return [] }
-  blocking.find_causes(edit tx, collection.tank_id, collection.outflow())
+  blocking.find_causes(edit tx, :taken_by(collection.outflow()))
 }
 
 fn find_report(edit tx: Tx, take collection: Collection) -> Report {
@@ -56,11 +58,12 @@ fn find_report(edit tx: Tx, take collection: Collection) -> Report {
     if collection.trail.value.voided_at is not none {
       result.causes.is_empty()
     } else {
-      any blocking.find_causes(_, tank_id, outflow) returned found {
-        tank_id == collection.tank_id
-          and outflow?.at == collection.at
-          and outflow?.on_record_since
-            == (collection.on_record_since else collection.trail.value.recorded_at)
+      any blocking.find_causes(_, milk) returned found {
+        milk is :taken_by(outflow)
+          and outflow.tank_id == collection.tank_id
+          and outflow.at == collection.at
+          and outflow.on_record_since
+            == (collection.inherited_time else collection.trail.value.recorded_at)
           and result.causes == found
       }
     }
@@ -78,20 +81,15 @@ fn record_collection(collector: Collector, edit tx: Tx, new: NewCollection) -> C
   tanks.must_exist(edit tx, new.tank_id)
 
   rows = access.collections_for(edit tx, collector)
-  var on_record_since: Moment? = none
+  var inherited_time: Moment? = none
   if new.corrects is some(mistake) {
     entries.void(edit tx, rows, mistake.id, collector.id, mistake.reason)
-
-    // If the same milk left, a cleanout that didn't stop the mistake mustn't stop its correction.
-    replaced = find(edit tx, mistake.id)
-    if replaced.tank_id == new.tank_id and replaced.at == new.at {
-      on_record_since = replaced.outflow().on_record_since
-    }
+    inherited_time = find(edit tx, mistake.id).outflow().inherited_by(new.tank_id, new.at)
   }
 
   added = row.required(tx.execute_one<Collection>("""
     insert into {rows} (tank_id, at, load, recorded_by, recorded_at, on_record_since)
-    values ({new.tank_id}, {new.at}, {new.load}, {collector.id}, {now}, {on_record_since})
+    values ({new.tank_id}, {new.at}, {new.load}, {collector.id}, {now}, {inherited_time})
     returning *
     """))
 

@@ -10,11 +10,10 @@ import sql { Row }
 import tasks
 import server/db { Tx }
 import ./access { Treatments }
-import ./blocking { Cause, Outflow }
+import ./blocking { Cause }
+import ./outflows { Collected, Outflow, Transferred }
 
 data Cleanout is Row { tank_id: Int, at: Moment }
-data Transfer is Row { from_tank_id: Int, to_tank_id: Int, outflow: Outflow }
-data Load is Row { id: Int, tank_id: Int, outflow: Outflow }
 
 // A tank's time is cut at each cleanout, and just after each outflow. A span runs from the tank's
 // previous cut until just before `end`, so all the milk that enters during it goes the same way.
@@ -36,13 +35,12 @@ pub fn load(edit tx: Tx) -> Flow {
   _ = tx.one<Text>("select set_config('jit', 'off', true)")
 
   cleanouts = tx.all<Cleanout>("select tank_id, at from {access.standing_cleanouts()}")
-  transfers = tx.all<Transfer>("""
-    select from_tank_id, to_tank_id, at, coalesce(on_record_since, recorded_at) as on_record_since
-    from {access.standing_transfers()}
+  transfers = tx.all<Transferred>("""
+    select * from {outflows.of_transfers(access.standing_transfers())}
     """)
-  loads = tx.all<Load>("""
-    select id, tank_id, at, coalesce(on_record_since, recorded_at) as on_record_since
-    from {access.standing_collections()} order by at, id
+  loads = tx.all<Collected>("""
+    select * from {outflows.of_collections(access.standing_collections())}
+    order by at, collection_id
     """)
 
   spans = cut_into_spans(cleanouts, transfers, loads)
@@ -57,7 +55,7 @@ pub fn load(edit tx: Tx) -> Flow {
     """)
 
   Flow {
-    load_ids: loads.map(each => each.id),
+    load_ids: loads.map(each => each.collection_id),
     ends: spans.map(span => span.end) + loads.map(each => each.outflow.at + 1us),
     milked_in: Map.of(found, each => (each.span, each.treatment_ids)),
     spans,
@@ -67,13 +65,17 @@ pub fn load(edit tx: Tx) -> Flow {
 
 // ## Spans
 
-fn cut_into_spans(cleanouts: [Cleanout], transfers: [Transfer], loads: [Load]) -> List<Span> {
+fn cut_into_spans(
+  cleanouts: [Cleanout],
+  transfers: [Transferred],
+  loads: [Collected],
+) -> List<Span> {
   var spans = cleanouts.map(each => {
     Span { tank_id: each.tank_id, end: each.at, ends_in_cleanout: true }
   })
 
-  for each in transfers { spans.push(span_until(each.from_tank_id, each.outflow)) }
-  for each in loads { spans.push(span_until(each.tank_id, each.outflow)) }
+  for each in transfers { spans.push(span_until(each.outflow)) }
+  for each in loads { spans.push(span_until(each.outflow)) }
 
   // The sort is stable, so where a cleanout shares its cut, it's the one that's kept.
   spans.sort_by(span => (span.tank_id, span.end))
@@ -82,8 +84,8 @@ fn cut_into_spans(cleanouts: [Cleanout], transfers: [Transfer], loads: [Load]) -
 }
 
 // An outflow takes the milk that entered at its own moment too.
-fn span_until(tank_id: Int, outflow: Outflow) -> Span {
-  Span { tank_id, end: outflow.at + 1us, ends_in_cleanout: false }
+fn span_until(outflow: Outflow) -> Span {
+  Span { tank_id: outflow.tank_id, end: outflow.at + 1us, ends_in_cleanout: false }
 }
 
 // A tank's first span has no start.
@@ -100,19 +102,22 @@ fn span_at(spans: [Span], tank_id: Int, at: Moment) -> Int? {
 
 // An outflow takes what its tank holds. A cleanout only stops it if that came before it, and before
 // it was on record, so it also takes what the tank held just before any later one.
-fn spans_taken(spans: [Span], tank_id: Int, outflow: Outflow) -> List<Int> {
-  last = span_at(spans, tank_id, outflow.at) else panic("there's a cut after each outflow")
+fn spans_taken(spans: [Span], outflow: Outflow) -> List<Int> {
+  last = span_at(spans, outflow.tank_id, outflow.at) else panic("there's a cut after each outflow")
   var taken: List<Int> = [last]
   for i in reverse 0..last {
     span = spans[i]
-    if span.tank_id != tank_id or span.end < min(outflow.at, outflow.on_record_since) { break }
+    if span.tank_id != outflow.tank_id or span.end < min(outflow.at, outflow.on_record_since) {
+      break
+    }
+
     if span.ends_in_cleanout { taken.push(i) }
   }
 
   taken
 }
 
-fn link(spans: [Span], transfers: [Transfer], loads: [Load]) -> Graph {
+fn link(spans: [Span], transfers: [Transferred], loads: [Collected]) -> Graph {
   var edges = List<(Int, Int)>()
   for i in 1..spans.size {
     if start_of(spans, i) is not none and not spans[i - 1].ends_in_cleanout {
@@ -123,16 +128,12 @@ fn link(spans: [Span], transfers: [Transfer], loads: [Load]) -> Graph {
   for transfer in transfers {
     let_others_run()
     filled = span_at(spans, transfer.to_tank_id, transfer.outflow.at) else continue
-    for taken in spans_taken(spans, transfer.from_tank_id, transfer.outflow) {
-      edges.push((filled, taken))
-    }
+    for taken in spans_taken(spans, transfer.outflow) { edges.push((filled, taken)) }
   }
 
   for i, each in loads {
     let_others_run()
-    for taken in spans_taken(spans, each.tank_id, each.outflow) {
-      edges.push((spans.size + i, taken))
-    }
+    for taken in spans_taken(spans, each.outflow) { edges.push((spans.size + i, taken)) }
   }
 
   Graph.from_edges(spans.size + loads.size, edges) else panic("each edge joins two places")

@@ -12,6 +12,7 @@ import server/verbs { Verbs }
 import ./access { Identity, Milker, Reader, Transfers }
 import ./entries { Correction, Trail, Voiding }
 import ./inputs { Paging }
+import ./outflows { Outflow }
 import ./tanks
 
 pub fn add_routes(edit router: http.Router<Identity>) {
@@ -38,23 +39,23 @@ fn record_transfer(milker: Milker, edit tx: Tx, new: NewTransfer) -> Created<Tra
   tanks.must_exist(edit tx, new.to_tank_id)
 
   rows = access.transfers_for(edit tx, milker)
-  var on_record_since: Moment? = none
+  var inherited_time: Moment? = none
   if new.corrects is some(mistake) {
     entries.void(edit tx, rows, mistake.id, milker.id, mistake.reason)
-
-    // If the same milk left, a cleanout that didn't stop the mistake mustn't stop its correction.
-    on_record_since = tx.one<Moment>("""
-      select coalesce(on_record_since, recorded_at) from {access.transfers()}
-      where id = {mistake.id} and from_tank_id = {new.from_tank_id} and at = {new.at}
-      """)
+    inherited_time = find_outflow(edit tx, mistake.id).inherited_by(new.from_tank_id, new.at)
   }
 
   Created(row.required(tx.execute_one<Transfer>("""
     insert into {rows}
       (from_tank_id, to_tank_id, at, recorded_by, recorded_at, on_record_since)
-    values ({new.from_tank_id}, {new.to_tank_id}, {new.at}, {milker.id}, {now}, {on_record_since})
+    values ({new.from_tank_id}, {new.to_tank_id}, {new.at}, {milker.id}, {now}, {inherited_time})
     returning *
     """)))
+}
+
+fn find_outflow(edit tx: Tx, id: Int) -> Outflow {
+  transfer = access.transfers().where("id = {id}")
+  row.required(tx.one<Outflow>("select * from {outflows.of_transfers(transfer)}"))
 }
 
 fn void_transfer(milker: Milker, edit tx: Tx, id: Int, voiding: Voiding) {
