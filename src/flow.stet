@@ -1,36 +1,46 @@
 // Where the dairy's milk went, for tracing every load at once. It finds the same causes as
 // `blocking.find_causes`, which would take minutes for ten years of loads.
 //
-// A large dairy's withheld milkings don't fit in a request's memory. So this first fetches only
-// which treatments reached a load, and then the milkings of just the loads that are to be shown.
+// A large dairy's withheld milkings don't fit in a request's memory, so there are three steps:
+// 1. `fetch` finds where milk went, and which treatments withheld some of it on the way.
+// 2. A `Pouring` says which treatments reached each load.
+// 3. `Flow.causes_of` fetches the milkings of just the loads that are to be shown.
 import bitset { BitSet }
 import error
 import graph { Graph }
 import sql { Row }
 import tasks
 import server/db { Tx }
-import ./access { Treatments }
+import ./access
 import ./blocking { Cause }
-import ./outflows { Collected, Outflow, Transferred }
+import ./outflows { Collected, Transferred }
+import ./residues { Residue }
+import ./segments { Cleanout, SegmentId, Segments, cut_after }
 
-data Cleanout is Row { tank_id: Int, at: Moment }
-
-// A tank's time is cut at each cleanout, and just after each outflow. A span runs from the tank's
-// previous cut until just before `end`, so all the milk that enters during it goes the same way.
-data Span { tank_id: Int, end: Moment, ends_in_cleanout: Bool }
-
-// A place is a span or a load. The spans come first, in order of tank and time, and then the loads,
-// in the order of `load_ids`. Places are known by their positions.
 pub type Flow {
-  spans: List<Span>,
-  pub readonly load_ids: List<Int>,  // the standing collections, oldest first
-  ends: List<Moment>,                // when each place has all of its milk
-  sources: Graph,                    // leads from each place to those whose milk it took
-  milked_in: Map<Int, List<Int>>,    // by span, the treatments that withheld a milking in it
+  segments: Segments,
+  pub readonly loads: List<Load>,  // the standing collections, oldest first
+  ends: List<Moment>,              // when each place has all of its milk
+  sources: Graph,                  // leads from each place to those whose milk it took
+  milked_in: Map<Place, Milked> = Map(),
 }
 
+// Milk passes through places, each of which is a segment of a tank or a load.
+type Place = index of Flow.ends
+
+// The segments are the first places, and each load says which place it is.
+fn place_of(segment: SegmentId) -> Place { Place(Int(segment)) }
+fn Flow.is_segment(self, place: Place) -> Bool { Int(place) < @segments.all.size }
+pub type Load { pub readonly collection_id: Int, place: Place }
+
+// The treatments that withheld a milking in a segment. It's only fetched if that milk was
+// collected.
+data Milked is Row { segment: SegmentId, treatment_ids: List<Int> }
+
+// ## Where milk went
+
 // The transaction has to be a snapshot, since this takes several statements.
-pub fn load(edit tx: Tx) -> Flow {
+pub fn fetch(edit tx: Tx) -> Flow {
   // Postgres would spend longer compiling the queries on milkings than running them.
   _ = tx.one<Text>("select set_config('jit', 'off', true)")
 
@@ -38,195 +48,133 @@ pub fn load(edit tx: Tx) -> Flow {
   transfers = tx.all<Transferred>("""
     select * from {outflows.of_transfers(access.standing_transfers())}
     """)
-  loads = tx.all<Collected>("""
+  collections = tx.all<Collected>("""
     select * from {outflows.of_collections(access.standing_collections())}
     order by at, collection_id
     """)
 
-  spans = cut_into_spans(cleanouts, transfers, loads)
-  sources = link(spans, transfers, loads)
-
-  // allow(slow-guard): it checks each load once.
-  is_collected = sources.reached(List.filled_by(loads.size, i => spans.size + i))
-  collected = List.filled_by(spans.size, span => span).filter(span => is_collected[span])
+  var flow = Flow(Segments(cleanouts, transfers, collections), transfers, collections)
+  is_collected = flow.reaches_any_of(flow.loads)
+  collected = flow.segments.ids().filter(segment => is_collected[place_of(segment)])
+  withheld = residues.in_segments(flow.segments, collected, access.standing_treatments())
   found = tx.all<Milked>("""
-    select span, array_agg(distinct treatment_id) as treatment_ids
-    from {residues(spans, collected, access.standing_treatments())} group by span
+    select segment, array_agg(distinct treatment_id) as treatment_ids from {withheld}
+    group by segment
     """)
 
-  Flow {
-    load_ids: loads.map(each => each.collection_id),
-    ends: spans.map(span => span.end) + loads.map(each => each.outflow.at + 1us),
-    milked_in: Map.of(found, each => (each.span, each.treatment_ids)),
-    spans,
-    sources,
-  }
+  flow.milked_in = Map.of(found, milked => (place_of(milked.segment), milked))
+  flow
 }
 
-// ## Spans
-
-fn cut_into_spans(
-  cleanouts: [Cleanout],
-  transfers: [Transferred],
-  loads: [Collected],
-) -> List<Span> {
-  var spans = cleanouts.map(each => {
-    Span { tank_id: each.tank_id, end: each.at, ends_in_cleanout: true }
-  })
-
-  for each in transfers { spans.push(span_until(each.outflow)) }
-  for each in loads { spans.push(span_until(each.outflow)) }
-
-  // The sort is stable, so where a cleanout shares its cut, it's the one that's kept.
-  spans.sort_by(span => (span.tank_id, span.end))
-  spans.dedup_by(span => (span.tank_id, span.end))
-  spans
-}
-
-// An outflow takes the milk that entered at its own moment too.
-fn span_until(outflow: Outflow) -> Span {
-  Span { tank_id: outflow.tank_id, end: outflow.at + 1us, ends_in_cleanout: false }
-}
-
-// A tank's first span has no start.
-fn start_of(spans: [Span], i: Int) -> Moment? {
-  before = try spans.get(i - 1)
-  if before.tank_id == spans[i].tank_id { before.end } else { none }
-}
-
-// Returns none if that's after the tank's last cut, so that its milk is still there.
-fn span_at(spans: [Span], tank_id: Int, at: Moment) -> Int? {
-  position = spans.partition_point(span => (span.tank_id, span.end) <= (tank_id, at))
-  if spans.get(position)?.tank_id == tank_id { position } else { none }
-}
-
-// An outflow takes what its tank holds. A cleanout only stops it if that came before it, and before
-// it was on record, so it also takes what the tank held just before any later one.
-fn spans_taken(spans: [Span], outflow: Outflow) -> List<Int> {
-  last = span_at(spans, outflow.tank_id, outflow.at) else panic("there's a cut after each outflow")
-  var taken: List<Int> = [last]
-  for i in reverse 0..last {
-    span = spans[i]
-    if span.tank_id != outflow.tank_id or span.end < min(outflow.at, outflow.on_record_since) {
-      break
-    }
-
-    if span.ends_in_cleanout { taken.push(i) }
-  }
-
-  taken
-}
-
-fn link(spans: [Span], transfers: [Transferred], loads: [Collected]) -> Graph {
-  var edges = List<(Int, Int)>()
-  for i in 1..spans.size {
-    if start_of(spans, i) is not none and not spans[i - 1].ends_in_cleanout {
-      edges.push((i, i - 1))
-    }
+fn Flow.new(take segments: Segments, transfers: [Transferred], collections: [Collected]) -> Flow {
+  var ends = segments.all.map(segment => segment.end), edges = List<(Int, Int)>()
+  for id: SegmentId, _ in segments.all {
+    if segments.left_over_in(id) is some(source) { edges.push(edge(place_of(id), source)) }
   }
 
   for transfer in transfers {
     let_others_run()
-    filled = span_at(spans, transfer.to_tank_id, transfer.outflow.at) else continue
-    for taken in spans_taken(spans, transfer.outflow) { edges.push((filled, taken)) }
+    filled = segments.find(transfer.to_tank_id, transfer.outflow.at) else continue
+    for source in segments.taken_by(transfer.outflow) { edges.push(edge(place_of(filled), source)) }
   }
 
-  for i, each in loads {
+  var loads = List<Load>()
+  for collection in collections {
     let_others_run()
-    for taken in spans_taken(spans, each.outflow) { edges.push((spans.size + i, taken)) }
+    place = Place(ends.size)
+    ends.push(cut_after(collection.outflow))
+    loads.push(Load { collection_id: collection.collection_id, place })
+    for source in segments.taken_by(collection.outflow) { edges.push(edge(place, source)) }
   }
 
-  Graph.from_edges(spans.size + loads.size, edges) else panic("each edge joins two places")
+  sources = Graph.from_edges(ends.size, edges) else panic("each edge joins two places")
+  Flow { segments, loads, ends, sources }
+}
+
+fn edge(filled: Place, source: SegmentId) -> (Int, Int) { (Int(filled), Int(place_of(source))) }
+
+// Says of each place whether its milk is in one of these loads.
+fn Flow.reaches_any_of(self, loads: [Load]) -> SideTable<Place, Bool> {
+  // allow(slow-guard): it checks each load once.
+  SideTable { items: @sources.reached(loads.map(load => Int(load.place))) }
 }
 
 fn let_others_run() {
   if not tasks.yield_now() { fail error.new(504, code: "timed_out") }
 }
 
-// ## Withheld milk
+// ## The treatments in each load
 
-// A milking, and one treatment whose period it fell in.
-data Residue is Row { span: Int, treatment_id: Int, milking_id: Int }
+// Pours the milk forward in time, so each segment is passed once, however many loads its milk goes
+// on to. Milk is known by the ids of the treatments that withheld it.
+pub type Pouring {
+  flow: read Flow,
+  onward: Graph,         // leads from each place to those that took its milk
+  waiting: List<Place>,  // those that haven't been poured, latest first
+  held: SideTable<Place, BitSet>,
+  finished_loads: Map<Place, BitSet> = Map(),
+}
 
-data Milked is Row { span: Int, treatment_ids: List<Int> }
+pub fn Pouring.new(flow: Flow) -> Pouring {
+  var waiting = List.filled_by(flow.ends.size, i => Place(i)).sorted_by(place => flow.ends[place])
+  waiting.reverse()
+  held = SideTable<Place, BitSet>.filled(flow.ends, BitSet.new())
+  Pouring { flow, onward: flow.sources.reversed(), waiting, held }
+}
 
-// Has these treatments' residues in the wanted spans, which have to be in order.
-//
-// A join would let Postgres compare every milking with every span, so this finds a milking's span
-// by `width_bucket`, which is a binary search. That takes a single key, so a tank and the rank of a
-// time make one. `bounds` has each span's start and end, and a milking is in a span if it has
-// passed an odd number of them. Few milkings are withheld, and `offset 0` makes Postgres start from
-// the treatments.
-fn residues(spans: [Span], wanted: [Int], treatments: sql.Rows<Treatments>) -> sql.Rows<Residue> {
-  var times = wanted.map(i => spans[i].end) + wanted.filter_map(i => start_of(spans, i))
-  times.sort()
-  times.dedup()
+// Returns a load's treatments, and forgets them. Any order of loads gives the same answers, but
+// oldest first takes the least memory.
+pub fn Pouring.take_treatments(edit self, load: Load) -> BitSet {
+  while not @finished_loads.has(load.place) { @pour_next_moment() }
+  @finished_loads.swap_remove(load.place) else panic("that load has been poured")
+}
 
-  var bounds = List<Int>()
-  for i in wanted {
-    for bound in [start_of(spans, i), some(spans[i].end)] {
-      rank = if bound is some(at) { times.partition_point(time => time <= at) } else { 0 }
-      bounds.push(spans[i].tank_id * (times.size + 1) + rank)
+fn Pouring.pour_next_moment(edit self) {
+  moment = @flow.ends[@waiting.last() else panic("no load is taken twice")]
+  var ending = List<Place>()
+  while @waiting.last() is some(place) and @flow.ends[place] == moment {
+    ending.push(place)
+    _ = @waiting.pop()
+  }
+
+  for place in ending {
+    milked = @flow.milked_in.get(place) else continue
+    for treatment_id in milked.treatment_ids { @held[place].add(treatment_id) }
+  }
+
+  // Transfers at one moment carry milk all the way, in any order, and even in a circle.
+  var pending = copy ending
+  while pending.pop() is some(place) {
+    let_others_run()
+    for node in @onward.successors(Int(place)) {
+      next = Place(node)
+      if @held[next].has_all(@held[place]) { continue }
+      @held.items.edit_two(Int(next), Int(place), (filled, taken) => filled.add_all(taken))
+      if @flow.ends[next] == moment { pending.push(next) }
     }
   }
 
-  """
-    select ({wanted}::bigint[])[milked.passed / 2 + 1] as span,
-      treatment.id as treatment_id, milked.id as milking_id
-    from {treatments}
-    cross join lateral (
-      select milking.id, width_bucket(
-        milking.tank_id * {times.size + 1} + width_bucket(milking.at, {times}::timestamptz[]),
-        {bounds}::bigint[]) as passed
-      from {access.standing_milkings()}
-      where milking.cow_id = treatment.cow_id
-        and treatment.given_at <= milking.at and milking.at < treatment.withheld_until
-      offset 0
-    ) milked
-    where treatment.given_at < treatment.withheld_until and milked.passed % 2 = 1
-    """
-}
-
-// Calls `visit` with each position in `load_ids`, in order, and the treatments in that load. It
-// pours the milk forward, so each span is passed once, however many loads its milk goes on to.
-pub fn Flow.each_load(self, visit: fn(Int, BitSet) fails error.Error) {
-  onward = @sources.reversed()
-  var held = List.filled(@ends.size, BitSet.new())
-  places = List.filled_by(@ends.size, place => place).sorted_by(place => @ends[place])
-  for ending in places.chunks_by(place => @ends[place]) {
-    for place in ending {
-      for treatment_id in @milked_in.get(place) else continue { held[place].add(treatment_id) }
-    }
-
-    // Transfers at one moment carry milk all the way, in any order, and even in a circle.
-    var pending = copy ending
-    while pending.pop() is some(place) {
-      let_others_run()
-      for next in onward.successors(place) {
-        if held[next].has_all(held[place]) { continue }
-        held.edit_two(next, place, (filled, taken) => filled.add_all(taken))
-        if @ends[next] == @ends[place] { pending.push(next) }
-      }
-    }
-
-    for place in ending {
-      if place >= @spans.size { visit(place - @spans.size, held[place]) }
-      held[place] = BitSet.new()
-    }
+  for place in ending {
+    treatments = replace(edit @held[place], BitSet.new())
+    if not @flow.is_segment(place) { @finished_loads[place] = treatments }
   }
 }
+
+// ## The causes in a few loads
 
 // Returns the causes of each of these standing collections.
-pub fn Flow.causes_of(self, edit tx: Tx, load_ids: [Int]) -> List<List<Cause>> {
-  places = load_ids.map(id => @spans.size + (@load_ids.find(id) else panic("that load stands")))
+pub fn Flow.causes_of(self, edit tx: Tx, collection_ids: [Int]) -> List<List<Cause>> {
+  loads = collection_ids.map(id => {
+    @loads.first_where(load => load.collection_id == id) else panic("that collection stands")
+  })
 
-  // allow(slow-guard): it checks each load of the page once.
-  is_taken = @sources.reached(places)
-  wanted = @milked_in.keys().filter(span => is_taken[span]).sorted()
-  treatment_ids = Set.of(wanted.flat_map(span => @milked_in[span]))
+  is_taken = @reaches_any_of(loads)
+  milked = @milked_in.filter_map((place, each) => if is_taken[place] { each } else { none })
+  wanted = milked.map(each => each.segment).sorted()
+  treatment_ids = Set.of(milked.flat_map(each => each.treatment_ids))
   treatments = access.standing_treatments().where("id = any({treatment_ids})")
-  found = tx.all<Residue>("select * from {residues(@spans, wanted, treatments)}")
-  found_in = found.group_by(residue => residue.span)
+  found = tx.all<Residue>("select * from {residues.in_segments(@segments, wanted, treatments)}")
+  found_in = found.group_by(residue => place_of(residue.segment))
   blank_causes = tx.all<Cause>("""
     select cow.id as cow_id, cow.tag as cow_tag, treatment.id as treatment_id, treatment.medicine,
       treatment.given_at, treatment.withheld_until, array[]::bigint[] as milking_ids
@@ -234,11 +182,11 @@ pub fn Flow.causes_of(self, edit tx: Tx, load_ids: [Int]) -> List<List<Cause>> {
     order by cow.id, treatment.id
     """)
 
-  places.map(place => {
+  loads.map(load => {
     let_others_run()
     var milkings = Map<Int, List<Int>>()
-    for span in @sources.reachable([place]) {
-      for residue in found_in.get(span) else continue {
+    for node in @sources.reachable([Int(load.place)]) {
+      for residue in found_in.get(Place(node)) else continue {
         milkings.get_or_insert(residue.treatment_id, []).push(residue.milking_id)
       }
     }

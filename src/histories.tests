@@ -277,7 +277,7 @@ test "the server agrees with a plain replay of a busy day" (seed: u32) {
   })
 }
 
-// A cleanout a microsecond after an outflow ends the same span in flow.stet.
+// A cleanout a microsecond after an outflow ends the same segment in segments.stet.
 test "the server agrees with a plain replay of entries in consecutive microseconds" (seed: u32) {
   set_time_limit(5m)
   with_server(() => {

@@ -5,14 +5,14 @@ import server/http
 import server/verbs { Verbs }
 import ./access { Identity, Reader }
 import ./collections { Collection }
-import ./flow { Flow }
+import ./flow { Flow, Pouring }
 import ./inputs { Paging }
 import ./notices { Notice }
 import ./reports { Report }
 
 // The time limit is the default. But unless the route names it, only two calls on a core may
 // compute for longer than `cpu` in all, and the rest get 500. With it, `cpu` only limits each
-// stretch, such as sorting a million spans.
+// stretch, such as sorting a million segments.
 const limits = http.Options { time_limit: 30s, cpu: 2s }
 
 pub fn add_routes(edit router: http.Router<Identity>) {
@@ -24,7 +24,7 @@ fn list_recalls(_: Reader, edit tx: Tx, paging: Paging) -> Page<Report> {
     every report in result.items { report.recall is :open }
   }
 
-  milk = flow.load(edit tx)
+  milk = flow.fetch(edit tx)
   open_ids = find_open(edit tx, milk)
   rows = access.collections().where("id = any({open_ids})")
   page = tx.page<Collection>(rows, "at desc, id desc", paging.page())
@@ -46,16 +46,15 @@ const batch_size = 500
 
 // Returns the id of every load that has a treatment which no standing notice names.
 fn find_open(edit tx: Tx, milk: Flow) -> List<Int> {
-  var open = List<Int>(), sent = Map<Int, List<Notice>>()
-  milk.each_load((position, treatments) => {
-    if position % batch_size == 0 {
-      sent = notices_by_collection(edit tx, milk.load_ids[position..].first_items(batch_size))
+  var open = List<Int>(), pouring = Pouring(milk)
+  for batch in milk.loads.chunks(batch_size) {
+    sent = notices_by_collection(edit tx, batch.map(load => load.collection_id))
+    for load in batch {
+      named = reports.named_treatments(sent.get(load.collection_id) else [])
+      treatments = pouring.take_treatments(load)
+      if treatments.iter().any(id => not named.has(id)) { open.push(load.collection_id) }
     }
-
-    id = milk.load_ids[position]
-    named = reports.named_treatments(sent.get(id) else [])
-    if treatments.iter().any(treatment_id => not named.has(treatment_id)) { open.push(id) }
-  })
+  }
 
   open
 }
