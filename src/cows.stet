@@ -1,9 +1,7 @@
-// The herd. The database refuses a tag that matches another by its `label_key`: if "a12" and "A12 "
-// were two cows, a treatment of one wouldn't withhold the milk of the other.
+// The herd. No tag may match another, and labels.stet says how that's kept so.
 import error
 import json { Json }
 import sql { Row }
-import unicode
 import server/db { Page, Tx }
 import server/http { Created }
 import server/row
@@ -11,8 +9,8 @@ import server/row_ids { Id }
 import server/verbs { Verbs }
 import ./access { Cows, Identity, Manager, Reader, Worker }
 import ./changes
-import ./database
 import ./inputs { Label, Name, Paging }
+import ./labels
 import ./withholding
 
 pub fn add_routes(edit router: http.Router<Identity>) {
@@ -29,10 +27,10 @@ fn add_cow(worker: Worker, edit tx: Tx, new: NewCow) -> Created<Cow> {
   rows = access.cows_for(edit tx, worker)
   added = tx.execute_one<Cow>("""
     insert into {rows} (tag, tag_key)
-    values ({new.tag}, {unicode.name_key(new.tag)})
+    values ({new.tag}, {labels.name_key(new.tag)})
     on conflict (tag_key) do nothing returning id, tag
     """)
-  Created(added else fail error.conflict("Another cow has that tag."))
+  Created(added else fail error.conflict("{labels.tag_is_taken}"))
 }
 
 // If another cow's tag matches, the database makes the reply a 409.
@@ -40,7 +38,7 @@ fn correct_tag(manager: Manager, edit tx: Tx, id: Int, new: NewCow) -> Cow {
   rows = access.cows_to_rename(edit tx, manager)
   before = error.found(tx.find_for_update<Cow>(rows, id))
   after = row.required(tx.execute_one<Cow>("""
-    update {rows} set tag = {new.tag}, tag_key = {unicode.name_key(new.tag)}
+    update {rows} set tag = {new.tag}, tag_key = {labels.name_key(new.tag)}
     where id = {id} returning id, tag
     """))
 
@@ -52,13 +50,7 @@ data Filter is http.Query { tag: Name? = none }
 
 fn list_cows(_: Reader, filter: Filter, paging: Paging) -> Page<Cow> {
   var rows = access.cows()
-  if filter.tag is some(tag) {
-    rows = rows.where("""
-      label_key = (
-        select {database.label_key} from (select {unicode.name_key(tag)}::text) typed (name_key))
-      """)
-  }
-
+  if filter.tag is some(tag) { rows = rows.where("label_key = {labels.label_key_of(tag)}") }
   db.page<Cow>(rows, "id", paging.page())
 }
 

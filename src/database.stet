@@ -3,18 +3,7 @@ import sql
 import server/db
 import server/db_rules
 import server/idempotency_sql
-
-// Two tags, or two tanks' names, match if this is the same for both. It takes a `name_key` from
-// `unicode.name_key`, drops its joiners, and makes ı and İ an i. An İ has become an i and a dot by
-// then, and any marks below the letter come between those.
-//
-// It's SQL so that old rows, new rows and searches all have it from one place. It's also part of a
-// migration, so a new rule needs a new constant.
-pub const label_key: Sql = """
-  btrim(regexp_replace(
-    normalize(translate(name_key, 'ı\u{200c}\u{200d}', 'i'), nfd),
-    '(?<=i[\u{316}-\u{33c}]*)\u{307}+', '', 'g'))
-  """
+import ./labels { label_key }
 
 pub type Migrations {}
 
@@ -387,25 +376,28 @@ pub Migrations is db.Schema {
       "new_cow_matches_no_other",
       "cow",
       "not exists (select 1 from cow where cow.label_key = new.label_key and cow.id <> new.id)",
-      message: "Another cow has that tag.",
+      message: labels.tag_is_taken,
     ),
     db_rules.on_update(
       "renamed_cow_matches_no_other",
       "cow",
       "not exists (select 1 from cow where cow.label_key = new.label_key and cow.id <> new.id)",
-      message: "Another cow has that tag.",
+      message: labels.tag_is_taken,
     ),
     db_rules.on_insert(
       "new_tank_matches_no_other",
       "tank",
       "not exists (select 1 from tank where tank.label_key = new.label_key and tank.id <> new.id)",
-      message: "Another tank has that name.",
+      message: labels.name_is_taken,
     ),
+    // Its `block_rollback` has nothing to do with tanks. This was a version's last step, which
+    // every earlier version lacks, so it keeps all of them from starting. Each new version needs
+    // one too.
     db_rules.on_update(
       "renamed_tank_matches_no_other",
       "tank",
       "not exists (select 1 from tank where tank.label_key = new.label_key and tank.id <> new.id)",
-      message: "Another tank has that name.",
+      message: labels.name_is_taken,
     ).block_rollback(),
   ]
 }

@@ -1,4 +1,4 @@
-// Cows' tags and tanks' names, which are compared by the same rules.
+// Which cows' tags match, and which tanks' names.
 import json { Json }
 import keys
 import random
@@ -42,6 +42,49 @@ fn cows_found_by(tag: Str) -> List<Int> {
 fn Kind.expect_taken(self, label: Str, by: Int) {
   expect @add(label).status() == 409
   if self == :cow { expect cows_found_by(label) == [by] }
+}
+
+test "a cow or a tank can't be added twice, or renamed to another, however its label is typed" {
+  kind = each(Kind.all)
+  with_server(() => {
+    for label in ["B7", "A12"] { expect kind.add(label).status() == 201 }
+    for label in ["A12", "a12", " A12 ", "a12 "] {
+      kind.expect_taken(label, by: 2)
+      expect kind.rename(1, label).status() == 409
+    }
+
+    expect kind.labels() == ["B7", "A12"]
+    if kind == :cow {
+      expect admin().get("/cows?tag=a12").json_at("items") == `[{"id":2,"tag":"A12"}]`
+    }
+  })
+}
+
+test "lookalike tags are different cows" {
+  with_server(() => {
+    expect ["A12", "A 12", "A012", "\u{410}12"].map(tag => dairy.new_cow(tag)) == [1, 2, 3, 4]
+  })
+}
+
+test "a character that can't be seen doesn't make a second cow or tank" {
+  kind = each(Kind.all)
+  with_server(() => {
+    for label in ["A12", "B7"] { expect kind.add(label).status() == 201 }
+    for label in [
+      "\u{feff}A12",
+      "A12\u{200b}",
+      "A\u{ad}12",
+      "A12\u{1d}",
+      "A\u{200d}12",
+      "\u{200b}",
+    ] {
+      expect kind.add(label).status() == 400 and kind.rename(2, label).status() == 400
+    }
+
+    for label in ["Große Zoë 2", " 牛-7\r\n", "Daisy 🐄", "گل\u{200c}ها"] {
+      expect kind.add(label).status() == 201
+    }
+  })
 }
 
 test "a Turkish tag in another case doesn't make a second cow or tank" {

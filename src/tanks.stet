@@ -1,8 +1,7 @@
-// Anything that holds milk. The database refuses a name that matches another, as it does a tag.
+// Anything that holds milk. No name may match another, and labels.stet says how that's kept so.
 import error
 import json { Json }
 import sql { Row }
-import unicode
 import server/db { Page, Tx }
 import server/http { Created }
 import server/row
@@ -11,6 +10,7 @@ import server/verbs { Verbs }
 import ./access { Identity, Manager, Reader, Tanks, Worker }
 import ./changes
 import ./inputs { Label, Paging }
+import ./labels
 
 pub fn add_routes(edit router: http.Router<Identity>) {
   router.change("POST /tanks", add_tank)
@@ -25,10 +25,10 @@ fn add_tank(worker: Worker, edit tx: Tx, new: NewTank) -> Created<Tank> {
   rows = access.tanks_for(edit tx, worker)
   added = tx.execute_one<Tank>("""
     insert into {rows} (name, name_key)
-    values ({new.name}, {unicode.name_key(new.name)})
+    values ({new.name}, {labels.name_key(new.name)})
     on conflict (name_key) do nothing returning id, name
     """)
-  Created(added else fail error.conflict("Another tank has that name."))
+  Created(added else fail error.conflict("{labels.name_is_taken}"))
 }
 
 // If another tank's name matches, the database makes the reply a 409.
@@ -36,7 +36,7 @@ fn correct_name(manager: Manager, edit tx: Tx, id: Int, new: NewTank) -> Tank {
   rows = access.tanks_to_rename(edit tx, manager)
   before = error.found(tx.find_for_update<Tank>(rows, id))
   after = row.required(tx.execute_one<Tank>("""
-    update {rows} set name = {new.name}, name_key = {unicode.name_key(new.name)}
+    update {rows} set name = {new.name}, name_key = {labels.name_key(new.name)}
     where id = {id} returning id, name
     """))
 
