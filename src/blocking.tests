@@ -160,8 +160,7 @@ test "entries a microsecond apart keep their order" {
   with_server(() => {
     farm = farm_with_a_blocked_tank()
     for (from, to, micros) in [(2, 4, 0), (1, 2, 1), (3, 2, 2), (2, 3, 3)] {
-      body = json.object().put("from_tank_id", from).put("to_tank_id", to)
-      _ = farm.milker.post("/transfers", body.put("at", dairy.hour(11) + 1us * micros).finish())
+      _ = farm.pump(from, to, dairy.hour(11) + 1us * micros)
     }
 
     expect blocked_tanks() == [1, 2, 3]

@@ -4,7 +4,7 @@ import random
 import tasks
 import server/scenarios { TestClient, anonymous, kill, start, wait }
 import server/test_db
-import ./dairy { admin, fake_keys, farm_with_a_second_manager, with_server, with_token }
+import ./dairy { admin, fake_keys, farm_with_a_second_manager, start_hour, with_server, with_token }
 
 with scenarios, Keys, KeyChecks = fake_keys()
 
@@ -78,7 +78,7 @@ fn rename_cow(manager: TestClient, id: Int, tag: Str) -> Int {
 test "a withheld cow's old tag stays on record, and the record outlasts a restart" {
   with_server(() => {
     (farm, manager) = farm_with_a_second_manager()
-    _ = farm.treat(1, at: 680, hours: 96)
+    _ = farm.treat(1, at: start_hour - 1, hours: 96)
     expect rename_cow(manager, 1, "Z99") == 200
     expect farm.milker.post("/cows", `{"tag":"A12"}`).int_at("id") == 2
     expect manager.put("/tanks/2", `{"name":"North silo"}`).status() == 200

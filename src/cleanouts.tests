@@ -1,7 +1,7 @@
 import keys
 import server/scenarios
 import ./access { Role }
-import ./dairy { fake_keys, hire, new_tank, open_farm, with_server }
+import ./dairy { fake_keys, hire, new_tank, open_farm, start_hour, with_server }
 
 with scenarios, Keys, KeyChecks = fake_keys()
 
@@ -9,9 +9,9 @@ test "a cleanout needs a known tank, and a time that's given and has passed" {
   with_server(() => {
     (farm, tank) = (open_farm(), new_tank("North"))
     expect farm.clean(99, at: 0).status() == 404
-    expect farm.clean(tank, at: 682).text_at("code") == "future"
+    expect farm.clean(tank, at: start_hour + 1).text_at("code") == "future"
     expect farm.milker.post("/cleanouts", `{"tank_id":1}`).status() == 400
-    expect farm.clean(tank, at: 681).status() == 201
+    expect farm.clean(tank, at: start_hour).status() == 201
   })
 }
 

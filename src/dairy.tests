@@ -38,36 +38,50 @@ pub fn new_tank(name: Str) -> Int {
   admin().post("/tanks", json.object().put("name", name).finish()).int_at("id")
 }
 
-// Tests give times in hours from the start of February. The server's clock starts at hour 681.
+// Tests count hours from the start of February.
 pub fn hour(hours: Int) -> Moment {
   (time.parse("2027-02-01T00:00:00Z") else panic("that's a valid time")) + 1h * hours
 }
 
-pub fn treatment(cow: Int, at: Int, hours: Int) -> json.Writer {
+// The server's clock starts just after this hour, which is 09:00 on the first of March.
+pub const start_hour = 681
+
+// An entry's time can be given as a whole hour, or exactly.
+pub trait When { moment(self) -> Moment }
+
+pub Int is When {
+  fn moment(self) -> Moment { hour(self) }
+}
+
+pub Moment is When {
+  fn moment(self) -> Moment { self }
+}
+
+pub fn treatment(cow: Int, at: any When, hours: Int, medicine: Str = "Penicillin") -> json.Writer {
   json.object()
     .put("cow_id", cow)
-    .put("medicine", "Penicillin")
-    .put("given_at", hour(at))
+    .put("medicine", medicine)
+    .put("given_at", at.moment())
     .put("withhold_hours", hours)
 }
 
-pub fn milking(cow: Int, tank: Int, at: Int) -> json.Writer {
-  json.object().put("cow_id", cow).put("tank_id", tank).put("at", hour(at))
+pub fn milking(cow: Int, tank: Int, at: any When) -> json.Writer {
+  json.object().put("cow_id", cow).put("tank_id", tank).put("at", at.moment())
 }
 
-pub fn transfer(from: Int, to: Int, at: Int) -> json.Writer {
-  json.object().put("from_tank_id", from).put("to_tank_id", to).put("at", hour(at))
+pub fn transfer(from: Int, to: Int, at: any When) -> json.Writer {
+  json.object().put("from_tank_id", from).put("to_tank_id", to).put("at", at.moment())
 }
 
-pub fn cleanout(tank: Int, at: Int) -> json.Writer {
-  json.object().put("tank_id", tank).put("at", hour(at))
+pub fn cleanout(tank: Int, at: any When) -> json.Writer {
+  json.object().put("tank_id", tank).put("at", at.moment())
 }
 
-pub fn collection(tank: Int, at: Int, load: Str = "D1") -> json.Writer {
-  json.object().put("tank_id", tank).put("at", hour(at)).put("load", load)
+pub fn collection(tank: Int, at: any When, load: Str = "D1") -> json.Writer {
+  json.object().put("tank_id", tank).put("at", at.moment()).put("load", load)
 }
 
-pub fn collect(collector: TestClient, tank: Int, at: Int, load: Str = "D1") -> Reply {
+pub fn collect(collector: TestClient, tank: Int, at: any When, load: Str = "D1") -> Reply {
   collector.post("/collections", collection(tank, at, load).finish())
 }
 
@@ -100,19 +114,19 @@ pub fn farm_with_a_second_manager() -> (Farm, TestClient) {
   (farm, manager)
 }
 
-pub fn Farm.treat(self, cow: Int, at: Int, hours: Int) -> Reply {
-  @vet.post("/treatments", treatment(cow, at, hours).finish())
+pub fn Farm.treat(self, cow: Int, at: any When, hours: Int, medicine: Str = "Penicillin") -> Reply {
+  @vet.post("/treatments", treatment(cow, at, hours, medicine).finish())
 }
 
-pub fn Farm.milk(self, cow: Int, tank: Int, at: Int) -> Reply {
+pub fn Farm.milk(self, cow: Int, tank: Int, at: any When) -> Reply {
   @milker.post("/milkings", milking(cow, tank, at).finish())
 }
 
-pub fn Farm.pump(self, from: Int, to: Int, at: Int) -> Reply {
+pub fn Farm.pump(self, from: Int, to: Int, at: any When) -> Reply {
   @milker.post("/transfers", transfer(from, to, at).finish())
 }
 
-pub fn Farm.clean(self, tank: Int, at: Int) -> Reply {
+pub fn Farm.clean(self, tank: Int, at: any When) -> Reply {
   @milker.post("/cleanouts", cleanout(tank, at).finish())
 }
 
@@ -131,8 +145,8 @@ pub fn strike_out(client: TestClient, entry: Str) -> Reply {
   client.post("{entry}/void", `{"reason":"a slip"}`)
 }
 
-pub fn correcting(id: Int, take body: json.Writer) -> Text {
-  body.object("corrects", json.object().put("id", id).put("reason", "a slip")).finish()
+pub fn correcting(id: Int, take body: json.Writer, reason: Str = "a slip") -> Text {
+  body.object("corrects", json.object().put("id", id).put("reason", reason)).finish()
 }
 
 pub const kinds: List<Text> = ["treatments", "milkings", "transfers", "cleanouts", "collections"]
@@ -163,4 +177,9 @@ pub fn Farm.keeper_of(self, kind: Str) -> TestClient {
     :collector => @collector else panic("this farm has no collector")
     else => @milker
   }
+}
+
+// Sends `body` as a correction of that entry, from the one who records its kind.
+pub fn Farm.correct(self, kind: Str, id: Int, take body: json.Writer) -> Reply {
+  @keeper_of(kind).post("/{kind}", correcting(id, body))
 }

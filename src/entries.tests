@@ -1,11 +1,11 @@
 import keys
 import tasks
-import server/scenarios { Reply, TestClient }
+import server/scenarios { Reply }
 import server/test_db
 import ./access { Role }
 import ./dairy {
-  Farm, causes_of, fake_keys, farm_with_a_second_manager, farm_with_one_of_each, hire, kinds,
-  new_cow, new_tank, strike_out, with_server,
+  Farm, causes_of, correcting, fake_keys, farm_with_a_second_manager, farm_with_one_of_each, hire,
+  kinds, new_cow, new_tank, strike_out, with_server,
 }
 
 with scenarios, Keys, KeyChecks = fake_keys()
@@ -110,26 +110,19 @@ test "lists begin with what happened last, and can be narrowed and paged" {
   })
 }
 
-fn correct(client: TestClient, kind: Str, take body: json.Writer) -> Reply {
-  client.post(
-    "/{kind}",
-    body.object("corrects", json.object().put("id", 1).put("reason", "a slip")).finish(),
-  )
-}
-
 test "a correction replaces an entry of any kind, once" {
   with_server(() => {
     (farm, east) = (farm_with_one_of_each(), new_tank("East"))
-    expect correct(farm.vet, "treatments", dairy.treatment(1, at: 1, hours: 5)).status() == 201
+    expect farm.correct("treatments", 1, dairy.treatment(1, at: 1, hours: 5)).status() == 201
     expect causes_of(2) == [2]
-    expect correct(farm.milker, "transfers", dairy.transfer(1, east, at: 2)).status() == 201
+    expect farm.correct("transfers", 1, dairy.transfer(1, east, at: 2)).status() == 201
     expect causes_of(2).is_empty() and causes_of(east) == [2]
-    expect correct(farm.milker, "cleanouts", dairy.cleanout(2, at: 3)).status() == 201
+    expect farm.correct("cleanouts", 1, dairy.cleanout(2, at: 3)).status() == 201
     expect causes_of(1) == [2]
-    expect correct(farm.milker, "milkings", dairy.milking(1, 2, at: 4)).status() == 201
+    expect farm.correct("milkings", 1, dairy.milking(1, 2, at: 4)).status() == 201
     expect causes_of(1).is_empty() and causes_of(2) == [2]
 
-    again = correct(farm.milker, "milkings", dairy.milking(1, 1, at: 4))
+    again = farm.correct("milkings", 1, dairy.milking(1, 1, at: 4))
     expect again.text_at("code") == "already_void" and causes_of(1).is_empty()
   })
 }
@@ -137,7 +130,7 @@ test "a correction replaces an entry of any kind, once" {
 test "a correction that's refused leaves the old entry standing" {
   with_server(() => {
     farm = farm_with_one_of_each()
-    expect correct(farm.vet, "treatments", dairy.treatment(99, at: 0, hours: 5)).status() == 404
+    expect farm.correct("treatments", 1, dairy.treatment(99, at: 0, hours: 5)).status() == 404
     expect causes_of(2) == [1]
   })
 }
@@ -147,16 +140,17 @@ test "whatever fails, a tank never looks clear during a correction, and a retry 
   with_server(() => {
     farm = farm_with_one_of_each()
     vet = farm.vet.with_header("idempotency-key", "k")
+    correction = correcting(1, dairy.treatment(1, at: 0, hours: 5))
     _ = simulate(() => tasks.map_index(3, i => {
       if i == 0 {
-        _ = correct(vet, "treatments", dairy.treatment(1, at: 0, hours: 5))
+        _ = vet.post("/treatments", correction)
       } else {
         status = farm.milker.get("/tanks/2/status")
         if status.end is :status(200) { expect status.int_at("causes.size") == 1 }
       }
     }))
 
-    corrected = correct(vet, "treatments", dairy.treatment(1, at: 0, hours: 5))
+    corrected = vet.post("/treatments", correction)
     expect causes_of(2) == [corrected.int_at("id")]
     expect test_db.rows("select count(*) from treatment") == [["2"]]
   })
@@ -183,7 +177,7 @@ test "of two corrections at once only one is recorded, and the tank never looks 
     keepers = [farm.keeper_of(kind), other]
     statuses = simulate(only: [], () => tasks.map_index(3, i => {
       if i < 2 {
-        return correct(keepers[i], kind, correction_of(kind)).status()
+        return keepers[i].post("/{kind}", correcting(1, correction_of(kind))).status()
       }
 
       for _ in 0..4 { expect causes_of(2).size == 1 and causes_of(1).is_empty() }
@@ -214,18 +208,14 @@ test "an entry isn't lost because someone else used its idempotency key" {
 // Sends an entry for cow 1 and tank 1, or a cleanout of tank 2.
 fn Farm.enter(self, kind: Str, at: Moment, is_correction: Bool = false) -> Reply {
   body = match kind {
-    "treatments" => {
-      dose = json.object().put("cow_id", 1).put("medicine", "Penicillin")
-      dose.put("withhold_hours", 96).put("given_at", at)
-    }
-    "milkings" => json.object().put("cow_id", 1).put("tank_id", 1).put("at", at)
-    "transfers" => json.object().put("from_tank_id", 1).put("to_tank_id", 2).put("at", at)
-    "collections" => json.object().put("tank_id", 1).put("at", at).put("load", "D1")
-    else => json.object().put("tank_id", 2).put("at", at)
+    "treatments" => dairy.treatment(1, at, hours: 96)
+    "milkings" => dairy.milking(1, 1, at)
+    "transfers" => dairy.transfer(1, 2, at)
+    "collections" => dairy.collection(1, at)
+    else => dairy.cleanout(2, at)
   }
 
-  keeper = @keeper_of(kind)
-  if is_correction { correct(keeper, kind, body) } else { keeper.post("/{kind}", body.finish()) }
+  @keeper_of(kind).post("/{kind}", if is_correction { correcting(1, body) } else { body.finish() })
 }
 
 test "entries from a fast clock keep their times, and count at once" {
@@ -271,8 +261,7 @@ test "cleaning a tank doesn't clear one that its milk has already gone to, by a 
     expect farm.enter("transfers", Clock.now() + 40s).status() == 201
     expect causes_of(2) == [1]
 
-    cleanout = json.object().put("tank_id", 1).put("at", Clock.now())
-    expect farm.milker.post("/cleanouts", cleanout.finish()).status() == 201
+    expect farm.clean(1, Clock.now()).status() == 201
     expect causes_of(1).is_empty() and causes_of(2) == [1]
   })
 }

@@ -3,7 +3,9 @@ import json { Json }
 import keys
 import random
 import server/scenarios { TestClient, move_clock }
-import ./dairy { admin, causes_of, fake_keys, hire, hour, id_of, new_cow, new_tank, with_server }
+import ./dairy {
+  admin, causes_of, fake_keys, hire, hour, id_of, new_cow, new_tank, start_hour, with_server,
+}
 import ./model {
   Cause, CowStatus, Entry, Event, Notice, Record, Report, Residue, TankStatus, WithheldCow,
 }
@@ -47,15 +49,11 @@ fn path_of(event: Event) -> Str {
 
 fn body_of(event: Event, at: Moment) -> json.Writer {
   match event {
-    :treatment(cow, medicine, hours) => {
-      body = json.object().put("cow_id", cow).put("medicine", medicine)
-      body.put("given_at", at).put("withhold_hours", hours)
-    }
-    :milking(cow, tank) => json.object().put("cow_id", cow).put("tank_id", tank).put("at", at)
-    :transfer(from, to) =>
-      json.object().put("from_tank_id", from).put("to_tank_id", to).put("at", at)
-    :cleanout(tank) => json.object().put("tank_id", tank).put("at", at)
-    :collection(tank, load) => json.object().put("tank_id", tank).put("at", at).put("load", load)
+    :treatment(cow, medicine, hours) => dairy.treatment(cow, at, hours, medicine)
+    :milking(cow, tank) => dairy.milking(cow, tank, at)
+    :transfer(from, to) => dairy.transfer(from, to, at)
+    :cleanout(tank) => dairy.cleanout(tank, at)
+    :collection(tank, load) => dairy.collection(tank, at, load)
   }
 }
 
@@ -67,9 +65,9 @@ fn History.keeper_of(self, event: Event) -> Keeper {
   }
 }
 
-fn History.send(edit self, event: Event, at: Moment, take body: json.Writer) {
+fn History.send(edit self, event: Event, at: Moment, body: Str) {
   keeper = @keeper_of(event)
-  created = keeper.client.post(path_of(event), body.finish())
+  created = keeper.client.post(path_of(event), body)
   recorded_at = json.decode<Moment>(created.json_at("recorded_at"))
   entry = Entry { id: id_of(created), at, on_record_since: recorded_at, event }
   record = model.record_of(entry, keeper.id)
@@ -80,7 +78,9 @@ fn History.send(edit self, event: Event, at: Moment, take body: json.Writer) {
   @records.get_or_insert(path_of(event), []).push(record)
 }
 
-fn History.record(edit self, event: Event, at: Moment) { @send(event, at, body_of(event, at)) }
+fn History.record(edit self, event: Event, at: Moment) {
+  @send(event, at, body_of(event, at).finish())
+}
 
 // Changes only the plain register. Returns the entry, and the reason to give the server.
 fn History.strike(edit self, index: Int) -> (Entry, Text) {
@@ -103,8 +103,7 @@ fn History.void(edit self, index: Int) {
 
 fn History.correct(edit self, index: Int, event: Event, at: Moment) {
   (mistake, reason) = @strike(index)
-  corrects = json.object().put("id", mistake.id).put("reason", reason)
-  @send(event, at, body_of(event, at).object("corrects", corrects))
+  @send(event, at, dairy.correcting(mistake.id, body_of(event, at), reason))
   last = @standing.size - 1
   @standing[last] = model.as_correction(@standing[last], mistake)
 }
@@ -273,7 +272,7 @@ test "the server agrees with a plain replay of a busy day" (seed: u32) {
   set_time_limit(5m)
   with_server(() => {
     var history = History(cow_count: 2, tank_count: 4), rng = random.new(seed)
-    history.play_at_random(edit rng, List.filled_by(8, i => hour(681 - i)))
+    history.play_at_random(edit rng, List.filled_by(8, i => hour(start_hour - i)))
   })
 }
 
@@ -282,8 +281,8 @@ test "the server agrees with a plain replay of entries in consecutive microsecon
   set_time_limit(5m)
   with_server(() => {
     var history = History(cow_count: 1, tank_count: 3), rng = random.new(seed)
-    history.record(:treatment(1, "Penicillin", 1), hour(680))
-    history.play_at_random(edit rng, List.filled_by(6, i => hour(680) + 1us * i))
+    history.record(:treatment(1, "Penicillin", 1), hour(start_hour - 1))
+    history.play_at_random(edit rng, List.filled_by(6, i => hour(start_hour - 1) + 1us * i))
   })
 }
 
@@ -292,7 +291,7 @@ test "the server agrees with a plain replay of entries microseconds or centuries
 ) {
   set_time_limit(5m)
   with_server(() => {
-    var rng = random.new(seed), moments: List<Moment> = [hour(681)]
+    var rng = random.new(seed), moments: List<Moment> = [hour(start_hour)]
     gaps = [1us, 1ms, 1s, 1h, 1h - 1us, day, day * 40, year * 2, year * 15, year * 110]
     for i in 0..9 { moments.push(moments[i] - gaps[rng.below(gaps.size)]) }
 
@@ -327,8 +326,8 @@ test "the server agrees with a plain replay of entries from clocks that are fast
 // Each tank gets withheld milk. Transfers and collections are dated by fast clocks, and tanks are
 // cleaned by a true one, so many of those cleanouts seem to come before milk that had already left.
 fn History.clean_behind_fast_clocks(edit self, edit rng: random.Rng) {
-  @record(:treatment(1, "Penicillin", 96), hour(680))
-  for tank in 1..=@tank_count { @record(:milking(1, tank), hour(680)) }
+  @record(:treatment(1, "Penicillin", 96), hour(start_hour - 1))
+  for tank in 1..=@tank_count { @record(:milking(1, tank), hour(start_hour - 1)) }
   for _ in 0..6 {
     (from, at) = (1 + rng.below(@tank_count), Clock.now() + 20s * rng.below(4))
     @record(:transfer(from, @any_tank_but(from, edit rng)), at)
@@ -372,18 +371,19 @@ test "the server agrees with a plain replay of fast clocks' entries, corrected a
 test "no number of short treatments frees a cow from a long one, whenever it was given or entered" {
   with_server(() => {
     var history = History(cow_count: 3, tank_count: 0)
+    began = start_hour - 121
     for i in 0..=120 {
       for cow in 1..=3 {
         // Cow 1's long treatment is her first, cow 2's is in the middle, and cow 3's is her last.
         hours = if i == 60 * (cow - 1) { 1000 } else { 125 }
-        history.record(:treatment(cow, "Penicillin", hours), hour(560 + i))
+        history.record(:treatment(cow, "Penicillin", hours), hour(began + i))
       }
     }
 
     history.expect_agreement()
     for cow in 1..=3 {
       until = admin().get("/cows/{cow}").json_at("withheld_until")
-      expect until == json.encode(hour(1560 + 60 * (cow - 1)))
+      expect until == json.encode(hour(began + 1000 + 60 * (cow - 1)))
     }
   })
 }
@@ -521,20 +521,20 @@ test "no new entry shortens a cow's wait, and none but its own cleanout clears a
     moments = if has_fast_clocks {
       moments_around_now()
     } else {
-      List.filled_by(8, i => hour(681 - i))
+      List.filled_by(8, i => hour(start_hour - i))
     }
 
     // Without this, few of the histories that last only a minute would block a tank.
     if has_fast_clocks {
-      history.record(:treatment(1, "Penicillin", 1), hour(680))
-      history.record(:milking(1, 1), hour(680))
+      history.record(:treatment(1, "Penicillin", 1), hour(start_hour - 1))
+      history.record(:milking(1, 1), hour(start_hour - 1))
     }
 
     for _ in 0..24 {
       // A late cleanout can rightly show that milk never went downstream, so these are prompt.
       when = moments[rng.below(moments.size)]
       event = history.any_event(edit rng, when, moments)
-      prompt = if has_fast_clocks { Clock.now() } else { hour(681) }
+      prompt = if has_fast_clocks { Clock.now() } else { hour(start_hour) }
       history.record(event, if event is :cleanout(_) { prompt } else { when })
 
       expect wait_shown(1) >= wait

@@ -10,7 +10,7 @@ import ./main
 import ./model
 import ./dairy {
   Farm, admin, causes_of, correcting, fake_keys, hire, id_of, new_cow, new_tank, notify, open_farm,
-  recall_of, strike_out, with_server,
+  recall_of, strike_out, start_hour, with_server,
 }
 
 with scenarios, Keys, KeyChecks = fake_keys()
@@ -94,13 +94,13 @@ test "no earlier notice covers a corrected treatment or a corrected collection" 
     _ = (notify(admin(), 2, [1]), notify(admin(), 3, [1]))
     expect recalled().is_empty()
 
-    _ = farm.vet.post("/treatments", correcting(1, dairy.treatment(1, at: 20, hours: 24)))
+    _ = farm.correct("treatments", 1, dairy.treatment(1, at: 20, hours: 24))
     expect summary(3) == "none, notices [2]" and summary(2) == "open 2:[2], notices [1]"
     expect notify(admin(), 2, [1, 2]).status() == 409
     expect notify(admin(), 2, [2]).status() == 201 and recall_of(2) == "notified"
 
     collector = farm.keeper_of("collections")
-    _ = collector.post("/collections", correcting(2, dairy.collection(2, at: 32, load: "D9")))
+    _ = farm.correct("collections", 2, dairy.collection(2, at: 32, load: "D9"))
     expect summary(2) == "none, notices [1, 3]" and collector.get("/collections/2").contains("void")
     expect summary(4) == "open 2:[2], notices []" and recalled() == [4]
   })
@@ -166,44 +166,33 @@ test "cleaning a tank doesn't clear a load that has already left it, by a fast c
   with_server(() => {
     farm = small_farm()
     collector = farm.keeper_of("collections")
-    _ = (farm.treat(1, at: 679, hours: 96), farm.milk(1, 1, at: 680))
-    pickup = json.object().put("tank_id", 1).put("load", "D1")
-    recorded = collector.post("/collections", pickup.put("at", Clock.now() + 40s).finish())
+    _ = (farm.treat(1, at: start_hour - 2, hours: 96), farm.milk(1, 1, at: start_hour - 1))
+    recorded = dairy.collect(collector, 1, Clock.now() + 40s)
     expect recorded.status() == 201 and recorded.text_at("recall") == "open"
 
     wait(1s)
-    cleanout = json.object().put("tank_id", 1).put("at", Clock.now())
-    expect farm.milker.post("/cleanouts", cleanout.finish()).status() == 201
+    expect farm.clean(1, Clock.now()).status() == 201
     for pause in [0s, 2m] {
       wait(pause)
       expect causes_of(1).is_empty() and recall_of(1) == "open" and recalled() == [1]
     }
 
-    refused = collector.post("/collections", correcting(1, pickup.put("at", Clock.now() + 61s)))
+    refused = farm.correct("collections", 1, dairy.collection(1, Clock.now() + 61s))
     expect refused.status() == 400 and recalled() == [1]
   })
-}
-
-fn loading(tank: Int, at: Moment, load: Str) -> json.Writer {
-  json.object().put("tank_id", tank).put("at", at).put("load", load)
-}
-
-fn pumping(from: Int, to: Int, at: Moment) -> json.Writer {
-  json.object().put("from_tank_id", from).put("to_tank_id", to).put("at", at)
 }
 
 // Tank 1 of three has cow 1's withheld milk.
 fn farm_with_a_blocked_tank() -> Farm {
   (farm, _) = (small_farm(), new_tank("Spare"))
-  _ = (farm.treat(1, at: 679, hours: 96), farm.milk(1, 1, at: 680))
+  _ = (farm.treat(1, at: start_hour - 2, hours: 96), farm.milk(1, 1, at: start_hour - 1))
   farm
 }
 
 // The tank is cleaned a second from now, by a true clock, and then two minutes pass.
 fn Farm.clean_promptly(self, tank: Int) {
   wait(1s)
-  cleanout = json.object().put("tank_id", tank).put("at", Clock.now())
-  expect @milker.post("/cleanouts", cleanout.finish()).status() == 201
+  expect @clean(tank, Clock.now()).status() == 201
   wait(2m)
 }
 
@@ -211,10 +200,10 @@ test "a fast clock's load stays open however often its docket is corrected, unti
   with_server(() => {
     (farm, at) = (farm_with_a_blocked_tank(), Clock.now() + 40s)
     collector = farm.keeper_of("collections")
-    _ = collector.post("/collections", loading(1, at, "D1").finish())
+    _ = dairy.collect(collector, 1, at)
     farm.clean_promptly(1)
     for id in 2..=3 {
-      reply = collector.post("/collections", correcting(id - 1, loading(1, at, "D{id}")))
+      reply = farm.correct("collections", id - 1, dairy.collection(1, at, "D{id}"))
       expect reply.is_time_near("recorded_at", 0s) and not reply.contains("on_record_since")
       expect reply.body == admin().get("/collections/{id}").body
       expect summary(id) == "open 1:[1], notices []" and recalled() == [id]
@@ -225,11 +214,11 @@ test "a fast clock's load stays open however often its docket is corrected, unti
     start([])
     expect recalled() == [3]
 
-    moved = collector.post("/collections", correcting(3, loading(1, at + 1m, "D3")))
+    moved = farm.correct("collections", 3, dairy.collection(1, at + 1m, "D3"))
     expect moved.text_at("recall") == "none" and recalled().is_empty()
 
     // That one was a new entry, so going back to the first time makes another.
-    moved_back = collector.post("/collections", correcting(4, loading(1, at, "D3")))
+    moved_back = farm.correct("collections", 4, dairy.collection(1, at, "D3"))
     expect moved_back.text_at("recall") == "none" and recalled().is_empty()
   })
 }
@@ -239,11 +228,12 @@ test "a fast clock's load is always listed once while two collectors correct its
   with_server(() => {
     (farm, at) = (farm_with_a_blocked_tank(), Clock.now() + 40s)
     collectors = [farm.keeper_of("collections"), hire("cole", :collector)]
-    _ = collectors[0].post("/collections", loading(1, at, "D1").finish())
+    _ = dairy.collect(collectors[0], 1, at)
     farm.clean_promptly(1)
     statuses = simulate(only: [], () => tasks.map_index(3, i => {
       if i < 2 {
-        return collectors[i].post("/collections", correcting(1, loading(1, at, "D2"))).status()
+        return collectors[i].post("/collections", correcting(1, dairy.collection(1, at, "D2")))
+          .status()
       }
 
       for _ in 0..4 { expect recalled().size == 1 }
@@ -258,20 +248,20 @@ test "a fast clock's load is always listed once while two collectors correct its
 test "a fast clock's transfer takes its milk to each corrected destination, and to the load there" {
   with_server(() => {
     (farm, at) = (farm_with_a_blocked_tank(), Clock.now() + 40s)
-    _ = farm.milker.post("/transfers", pumping(1, 2, at).finish())
+    _ = farm.pump(1, 2, at)
     farm.clean_promptly(1)
-    _ = farm.keeper_of("collections").post("/collections", loading(3, Clock.now(), "D1").finish())
+    _ = dairy.collect(farm.keeper_of("collections"), 3, Clock.now())
     expect causes_of(2) == [1] and recalled().is_empty()
 
     for i, to in [3, 2, 3] {
-      reply = farm.milker.post("/transfers", correcting(i + 1, pumping(1, to, at)))
+      reply = farm.correct("transfers", i + 1, dairy.transfer(1, to, at))
       expect reply.is_time_near("recorded_at", 0s)
       expect [1, 2, 3].filter(tank => not causes_of(tank).is_empty()) == [to]
       expect causes_of(to) == [1] and recalled().has(1) == (to == 3)
       expect admin().get("/tanks/{to}/status").json_at("causes.0.milking_ids") == "[1]"
     }
 
-    expect farm.milker.post("/transfers", correcting(4, pumping(1, 3, at + 1us))).status() == 201
+    expect farm.correct("transfers", 4, dairy.transfer(1, 3, at + 1us)).status() == 201
     expect causes_of(3).is_empty() and recalled().is_empty()
   })
 }
@@ -280,12 +270,12 @@ test "a correction of the tank that the milk left is a new entry" {
   with_server(() => {
     (farm, at) = (farm_with_a_blocked_tank(), Clock.now() + 40s)
     collector = farm.keeper_of("collections")
-    _ = collector.post("/collections", loading(2, at, "D1").finish())
-    _ = farm.milker.post("/transfers", pumping(2, 3, at).finish())
+    _ = dairy.collect(collector, 2, at)
+    _ = farm.pump(2, 3, at)
     farm.clean_promptly(1)
 
-    load = collector.post("/collections", correcting(1, loading(1, at, "D1")))
-    expect farm.milker.post("/transfers", correcting(1, pumping(1, 3, at))).status() == 201
+    load = farm.correct("collections", 1, dairy.collection(1, at, "D1"))
+    expect farm.correct("transfers", 1, dairy.transfer(1, 3, at)).status() == 201
     expect load.text_at("recall") == "none" and recalled().is_empty() and causes_of(3).is_empty()
   })
 }

@@ -1,7 +1,7 @@
 import keys
 import server/scenarios
 import ./access { Role }
-import ./dairy { fake_keys, hire, new_tank, open_farm, with_server }
+import ./dairy { fake_keys, hire, new_tank, open_farm, start_hour, with_server }
 
 with scenarios, Keys, KeyChecks = fake_keys()
 
@@ -11,8 +11,8 @@ test "a transfer needs two different tanks and a time that isn't far ahead" {
     expect farm.pump(99, south, at: 0).status() == 404
     expect farm.pump(north, 99, at: 0).status() == 404
     expect farm.pump(north, north, at: 0).status() == 400
-    expect farm.pump(north, south, at: 682).text_at("code") == "future"
-    expect farm.pump(north, south, at: 681).status() == 201
+    expect farm.pump(north, south, at: start_hour + 1).text_at("code") == "future"
+    expect farm.pump(north, south, at: start_hour).status() == 201
   })
 }
 

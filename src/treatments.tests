@@ -1,7 +1,7 @@
 import keys
 import server/scenarios { wait }
 import ./access { Role }
-import ./dairy { fake_keys, hire, hour, new_cow, open_farm, with_server }
+import ./dairy { fake_keys, hire, hour, new_cow, open_farm, start_hour, with_server }
 
 with scenarios, Keys, KeyChecks = fake_keys()
 
@@ -20,18 +20,19 @@ test "a cow is withheld until the last of her overlapping periods ends" {
     (farm, cow, other) = (open_farm(), new_cow("A12"), new_cow("B7"))
     expect farm.milker.get("/cows/{cow}").json_at("withheld") == "false"
 
-    // The tests begin at hour 681. The later treatment's period is the first to end.
-    _ = farm.treat(cow, at: 670, hours: 20)
-    _ = farm.treat(cow, at: 680, hours: 2)
+    // The later treatment's period is the first to end.
+    _ = farm.treat(cow, at: start_hour - 11, hours: 20)
+    _ = farm.treat(cow, at: start_hour - 1, hours: 2)
     wait(2h)
     shown = farm.milker.get("/cows/{cow}")
     expect shown.json_at("withheld") == "true"
-    expect shown.json_at("withheld_until") == json.encode(hour(690))
+    expect shown.json_at("withheld_until") == json.encode(hour(start_hour + 9))
     expect farm.milker.get("/cows/{other}").json_at("withheld") == "false"
 
-    _ = farm.treat(cow, at: 682, hours: 9)
+    _ = farm.treat(cow, at: start_hour + 1, hours: 9)
     wait(7h)
-    expect farm.milker.get("/cows/{cow}").json_at("withheld_until") == json.encode(hour(691))
+    expect farm.milker.get("/cows/{cow}").json_at("withheld_until")
+      == json.encode(hour(start_hour + 10))
     wait(1h)
     expect farm.milker.get("/cows/{cow}").json_at("withheld") == "false"
   })
@@ -40,8 +41,8 @@ test "a cow is withheld until the last of her overlapping periods ends" {
 test "a period of 0 hours withholds nothing, even before the time that it gives" {
   with_server(() => {
     (farm, cow) = (open_farm(), new_cow("A12"))
-    wait(hour(682) - 20s - Clock.now())
-    expect farm.treat(cow, at: 682, hours: 0).status() == 201
+    wait(hour(start_hour + 1) - 20s - Clock.now())
+    expect farm.treat(cow, at: start_hour + 1, hours: 0).status() == 201
     expect farm.milker.get("/cows/{cow}").json_at("withheld") == "false"
   })
 }
@@ -50,7 +51,7 @@ test "a treatment needs a known cow, a time that isn't far ahead and a period of
   with_server(() => {
     (farm, cow) = (open_farm(), new_cow("A12"))
     expect farm.treat(99, at: 0, hours: 1).status() == 404
-    expect farm.treat(cow, at: 682, hours: 1).text_at("code") == "future"
+    expect farm.treat(cow, at: start_hour + 1, hours: 1).text_at("code") == "future"
     expect farm.treat(cow, at: 0, hours: -1).status() == 400
     expect farm.treat(cow, at: 0, hours: 876_601).status() == 400
     expect farm.treat(cow, at: 0, hours: 876_600).status() == 201

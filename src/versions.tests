@@ -1,12 +1,12 @@
 // An earlier version doesn't know the later rules, and could call a blocked tank clear. All that a
 // database knows of a version is its migrations, so those stand for it here.
-import json
 import keys
 import server/db { Schema }
 import server/scenarios { kill, start, wait }
 import server/test_db
 import ./dairy {
-  admin, causes_of, correcting, fake_keys, hire, new_cow, new_tank, open_farm, with_server,
+  admin, causes_of, correcting, fake_keys, hire, new_cow, new_tank, open_farm, start_hour,
+  with_server,
 }
 import ./database { Migrations }
 import ./main
@@ -33,18 +33,15 @@ test "no version that would clear a tank after a fast clock's corrections starts
   with_server(() => {
     (farm, collector) = (open_farm(), hire("cleo", :collector))
     _ = (new_cow("A12"), new_tank("Parlor"), new_tank("Silo"), new_tank("Spare"))
-    _ = (farm.treat(1, at: 679, hours: 96), farm.milk(1, 1, at: 680))
-    ahead = json.object().put("at", Clock.now() + 40s)
-    (pumping, loading) = (ahead.put("from_tank_id", 1), ahead.put("tank_id", 1))
-    _ = farm.milker.post("/transfers", pumping.put("to_tank_id", 2).finish())
-    _ = collector.post("/collections", loading.put("load", "D1").finish())
+    _ = (farm.treat(1, at: start_hour - 2, hours: 96), farm.milk(1, 1, at: start_hour - 1))
+    ahead = Clock.now() + 40s
+    _ = (farm.pump(1, 2, ahead), dairy.collect(collector, 1, ahead))
 
     wait(1s)
-    cleanout = json.object().put("tank_id", 1).put("at", Clock.now())
-    expect farm.milker.post("/cleanouts", cleanout.finish()).status() == 201
+    expect farm.clean(1, Clock.now()).status() == 201
     wait(1s)
-    _ = farm.milker.post("/transfers", correcting(1, pumping.put("to_tank_id", 3)))
-    _ = collector.post("/collections", correcting(1, loading.put("load", "D2")))
+    _ = farm.correct("transfers", 1, dairy.transfer(1, 3, ahead))
+    _ = collector.post("/collections", correcting(1, dairy.collection(1, ahead, "D2")))
 
     kill()
     expect refusal<BeforeWithheld>().contains("rollback")

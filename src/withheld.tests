@@ -3,13 +3,11 @@ import tasks
 import server/scenarios { anonymous, wait }
 import ./access { Role }
 import ./dairy {
-  Farm, admin, correcting, fake_keys, hire, hour, new_cow, open_farm, strike_out, with_server,
+  Farm, admin, correcting, fake_keys, hire, hour, new_cow, open_farm, start_hour, strike_out,
+  with_server,
 }
 
 with scenarios, Keys, KeyChecks = fake_keys()
-
-// The tests begin at this hour.
-const now = 681
 
 fn listing(query: Str = "") -> Page<WithheldCow> {
   json.decode_strict<Page<WithheldCow>>(admin().get("/withheld{query}").body)
@@ -18,11 +16,6 @@ fn listing(query: Str = "") -> Page<WithheldCow> {
 // Gives each cow, the treatment that she's shown by, and when her milk can go back in.
 fn listed(query: Str = "") -> List<(Int, Int, Moment)> {
   listing(query).items.map(item => (item.cow_id, item.treatment_id, item.withheld_until))
-}
-
-fn Farm.give(self, cow: Int, medicine: Str, at: Moment, hours: Int) {
-  dose = json.object().put("cow_id", cow).put("medicine", medicine).put("given_at", at)
-  expect @vet.post("/treatments", dose.put("withhold_hours", hours).finish()).status() == 201
 }
 
 fn farm_with_four_cows() -> Farm {
@@ -34,9 +27,9 @@ fn farm_with_four_cows() -> Farm {
 fn farm_with_three_treatments() -> Farm {
   farm = farm_with_four_cows()
   expect listed().is_empty()
-  _ = farm.treat(3, at: now - 10, hours: 96)
-  _ = farm.treat(1, at: now - 2, hours: 48)
-  _ = farm.treat(2, at: now - 100, hours: 96)
+  _ = farm.treat(3, at: start_hour - 10, hours: 96)
+  _ = farm.treat(1, at: start_hour - 2, hours: 48)
+  _ = farm.treat(2, at: start_hour - 100, hours: 96)
   farm
 }
 
@@ -54,8 +47,9 @@ test "anyone who's signed in gets the withheld cows in order, a page at a time" 
     expect anonymous().get("/withheld").status() == 401
 
     second_page = "?limit=1&after={admin().get("/withheld?limit=1").text_at("next")}"
-    expect listed("?limit=1") == [(1, 2, hour(now + 46))]
-    expect listed(second_page) == [(3, 1, hour(now + 86))] and listing(second_page).next is none
+    expect listed("?limit=1") == [(1, 2, hour(start_hour + 46))]
+    expect listed(second_page) == [(3, 1, hour(start_hour + 86))]
+      and listing(second_page).next is none
   })
 }
 
@@ -63,12 +57,12 @@ test "a cow is listed once, by the standing treatment that she was given last" {
   with_server(() => {
     farm = farm_with_three_treatments()
     before = listing().items
-    farm.give(3, "Cephapirin", hour(now - 1), hours: 96)
+    expect farm.treat(3, at: start_hour - 1, hours: 96, medicine: "Cephapirin").status() == 201
     after = listing().items
-    expect listed() == [(1, 2, hour(now + 46)), (3, 4, hour(now + 95))]
+    expect listed() == [(1, 2, hour(start_hour + 46)), (3, 4, hour(start_hour + 95))]
     expect after[1].medicine == "Cephapirin"
 
-    expect farm.treat(3, at: now - 30, hours: 96).status() == 201
+    expect farm.treat(3, at: start_hour - 30, hours: 96).status() == 201
     expect listing().items == after
     _ = strike_out(farm.vet, "/treatments/4")
     expect listing().items == before
@@ -78,22 +72,22 @@ test "a cow is listed once, by the standing treatment that she was given last" {
 test "a corrected treatment or tag counts at once, and a tie goes to the higher id" {
   with_server(() => {
     farm = farm_with_three_treatments()
-    _ = farm.vet.post("/treatments", correcting(2, dairy.treatment(4, at: now - 2, hours: 48)))
-    expect listed() == [(3, 1, hour(now + 86)), (4, 4, hour(now + 46))]
+    _ = farm.correct("treatments", 2, dairy.treatment(4, at: start_hour - 2, hours: 48))
+    expect listed() == [(3, 1, hour(start_hour + 86)), (4, 4, hour(start_hour + 46))]
 
     _ = admin().put("/cows/4", `{"tag":"B4"}`)
     expect listing().items.map(item => item.cow_tag) == ["A3", "B4"]
-    _ = farm.treat(4, at: now - 2, hours: 48)
-    expect listed() == [(3, 1, hour(now + 86)), (4, 5, hour(now + 46))]
+    _ = farm.treat(4, at: start_hour - 2, hours: 48)
+    expect listed() == [(3, 1, hour(start_hour + 86)), (4, 5, hour(start_hour + 46))]
   })
 }
 
 test "a fast clock's treatment lists a cow at once, unless it's for 0 hours, and time frees her" {
   with_server(() => {
     (farm, began) = (farm_with_four_cows(), Clock.now())
-    farm.give(1, "Penicillin", began + 40s, hours: 1)
-    farm.give(2, "Vitamins", began + 40s, hours: 0)
-    farm.give(3, "Penicillin", began - 59m - 50s, hours: 1)
+    expect farm.treat(1, began + 40s, hours: 1).status() == 201
+    expect farm.treat(2, began + 40s, hours: 0, medicine: "Vitamins").status() == 201
+    expect farm.treat(3, began - 59m - 50s, hours: 1).status() == 201
     expect listed() == [(1, 1, began + 40s + 1h), (3, 3, began + 10s)]
     wait(15s)
     expect listed() == [(1, 1, began + 40s + 1h)]
@@ -101,13 +95,13 @@ test "a fast clock's treatment lists a cow at once, unless it's for 0 hours, and
 }
 
 test "a later, shorter treatment is shown, but doesn't let her milk back in any sooner" {
-  (at, hours) = (each(now - 10, now - 1), each(0, 2, 12))
+  (at, hours) = (each(start_hour - 10, start_hour - 1), each(0, 2, 12))
   with_server(() => {
     farm = farm_with_four_cows()
-    _ = (farm.treat(1, at: now - 10, hours: 24), farm.treat(1, at, hours))
+    _ = (farm.treat(1, at: start_hour - 10, hours: 24), farm.treat(1, at, hours))
     for pause in [0s, 14h - 1m] {
       wait(pause)
-      expect listed() == [(1, 2, hour(now + 14))]
+      expect listed() == [(1, 2, hour(start_hour + 14))]
     }
 
     wait(1m)
@@ -119,13 +113,13 @@ test "a cow is on the list exactly once while two vets correct and add to her tr
   set_time_limit(5m)
   with_server(() => {
     (farm, other) = (farm_with_three_treatments(), hire("val", :veterinarian))
-    dose = dairy.treatment(1, at: now - 1, hours: 48)
+    dose = dairy.treatment(1, at: start_hour - 1, hours: 48)
     _ = simulate(only: [], () => tasks.map_index(3, i => match i {
-      0 => expect farm.vet.post("/treatments", correcting(2, dose)).status() == 201
+      0 => expect farm.correct("treatments", 2, dose).status() == 201
       1 => expect other.post("/treatments", dose.finish()).status() == 201
       else => for _ in 0..4 { expect listing().items.map(item => item.cow_id) == [1, 3] }
     }))
 
-    expect listed() == [(1, 5, hour(now + 47)), (3, 1, hour(now + 86))]
+    expect listed() == [(1, 5, hour(start_hour + 47)), (3, 1, hour(start_hour + 86))]
   })
 }
