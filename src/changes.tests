@@ -229,6 +229,17 @@ test "whatever fails, a change is saved with its record or not at all, and a ret
   with_server(() => {
     manager = farm_with_a_second_manager().1.with_header("idempotency-key", "k")
     _ = simulate(() => manager.put("/cows/1", `{"tag":"Z99"}`))
+
+    // If its caller was cut off, the rename may still be running. Until it ends, two requests could
+    // see the register before and after it, so one statement looks at both tables.
+    [[renamed, recorded]] = test_db.rows("""
+      select (select count(*) from cow where tag = 'Z99'),
+        (select count(*) from change where kind = 'cow_renamed')
+      """)
+      else panic("that's one row of two counts")
+    expect renamed == recorded
+    wait(1m)
+
     is_renamed = admin().get("/cows/1").text_at("tag") == "Z99"
     expect unbroken_renames("A12").size == if is_renamed { 1 } else { 0 }
     expect rename_cow(manager, 1, "Z99") == 200 and unbroken_renames("A12").size == 1
