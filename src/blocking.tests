@@ -4,7 +4,8 @@ import server/scenarios { anonymous }
 import server/test_db
 import ./access { Role }
 import ./dairy {
-  Farm, causes_of, fake_keys, hire, id_of, new_cow, new_tank, open_farm, with_server,
+  causes_of, fake_keys, farm_with_a_blocked_tank, hire, id_of, new_cow, new_tank, open_farm,
+  with_server,
 }
 
 with scenarios, Keys, KeyChecks = fake_keys()
@@ -81,20 +82,11 @@ test "a tank stays blocked after the cow's period ends, until it's cleaned after
   })
 }
 
-// Tanks 1 to 4, of which the first got a withheld cow's milk at hour 10.
-fn farm_with_a_blocked_tank() -> Farm {
-  (farm, cow) = (open_farm(), new_cow("A12"))
-  for tank in 1..=4 { expect new_tank("Tank {tank}") == tank }
-  _ = farm.treat(cow, at: 0, hours: 24)
-  _ = farm.milk(cow, 1, at: 10)
-  farm
-}
-
 fn blocked_tanks() -> List<Int> { [1, 2, 3, 4].filter(tank => not causes_of(tank).is_empty()) }
 
 test "a chain of transfers blocks each tank, until that tank is cleaned" {
   with_server(() => {
-    farm = farm_with_a_blocked_tank()
+    farm = farm_with_a_blocked_tank(at: 10)
     for from in 1..=3 { _ = farm.pump(from, from + 1, at: 10 + from) }
     expect blocked_tanks() == [1, 2, 3, 4]
 
@@ -110,7 +102,7 @@ test "a chain of transfers blocks each tank, until that tank is cleaned" {
 
 test "milk doesn't go upstream, or through a transfer before it came or after it was cleaned out" {
   with_server(() => {
-    farm = farm_with_a_blocked_tank()
+    farm = farm_with_a_blocked_tank(at: 10)
     _ = farm.pump(1, 2, at: 9)
     _ = farm.pump(3, 1, at: 11)
     _ = farm.clean(1, at: 12)
@@ -121,7 +113,7 @@ test "milk doesn't go upstream, or through a transfer before it came or after it
 
 test "milk that comes back blocks a cleaned tank again" {
   with_server(() => {
-    farm = farm_with_a_blocked_tank()
+    farm = farm_with_a_blocked_tank(at: 10)
     _ = farm.pump(1, 2, at: 11)
     _ = farm.clean(1, at: 12)
     _ = farm.pump(2, 1, at: 13)
@@ -133,7 +125,7 @@ test "milk that comes back blocks a cleaned tank again" {
 
 test "entries at the same moment are taken in the order that blocks the most, even in a circle" {
   with_server(() => {
-    farm = farm_with_a_blocked_tank()
+    farm = farm_with_a_blocked_tank(at: 10)
     for (from, to) in [(3, 2), (2, 3), (1, 2), (4, 2)] { _ = farm.pump(from, to, at: 11) }
     for tank in 1..=4 { _ = farm.clean(tank, at: 11) }
     expect blocked_tanks() == [2, 3]
@@ -142,7 +134,7 @@ test "entries at the same moment are taken in the order that blocks the most, ev
 
 test "a treatment that's entered late blocks the tanks that its milk is still in" {
   with_server(() => {
-    farm = farm_with_a_blocked_tank()
+    farm = farm_with_a_blocked_tank(at: 10)
     cow = new_cow("B7")
     _ = farm.clean(1, at: 11)
     _ = farm.milk(cow, 2, at: 30)
@@ -158,7 +150,7 @@ test "a treatment that's entered late blocks the tanks that its milk is still in
 
 test "entries a microsecond apart keep their order" {
   with_server(() => {
-    farm = farm_with_a_blocked_tank()
+    farm = farm_with_a_blocked_tank(at: 10)
     for (from, to, micros) in [(2, 4, 0), (1, 2, 1), (3, 2, 2), (2, 3, 3)] {
       _ = farm.pump(from, to, dairy.hour(11) + 1us * micros)
     }

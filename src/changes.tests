@@ -20,8 +20,8 @@ data Listing is Json { items: List<Item>, next: Text? }
 
 fn listed(query: Str = "") -> Listing { json.decode<Listing>(admin().get("/changes{query}").body) }
 
-fn first_three_accounts() -> List<Item> {
-  [4, 3, 2].map(subject_id => Item { by: 1, kind: "account_added", subject_id })
+fn first_accounts() -> List<Item> {
+  [5, 4, 3, 2].map(subject_id => Item { by: 1, kind: "account_added", subject_id })
 }
 
 test "each new account is on record, and a refusal to end account 1's token isn't" {
@@ -33,24 +33,24 @@ test "each new account is on record, and a refusal to end account 1's token isn'
       }
     }
 
-    expect listed().items == first_three_accounts()
+    expect listed().items == first_accounts()
   })
 }
 
 test "a manager who replaces or revokes a token is on record, which only managers see" {
   with_server(() => {
-    (_, manager) = farm_with_a_second_manager()
+    (farm, manager) = farm_with_a_second_manager()
     vet = with_token("vera", manager.post("/accounts/2/token", "").text_at("token"))
     expect manager.delete("/accounts/3/token").status() == 204
 
     shown = manager.get("/changes")
     (revoked_at, replaced_at) = (shown.json_at("items.0.at"), shown.json_at("items.1.at"))
     expect shown.json_at("items.0")
-      == `{"id":5,"at":` + revoked_at + `,"by":4,"kind":"token_revoked","subject_id":3}`
+      == `{"id":6,"at":` + revoked_at + `,"by":5,"kind":"token_revoked","subject_id":3}`
     expect shown.json_at("items.1")
-      == `{"id":4,"at":` + replaced_at + `,"by":4,"kind":"token_replaced","subject_id":2}`
+      == `{"id":5,"at":` + replaced_at + `,"by":5,"kind":"token_replaced","subject_id":2}`
 
-    for client in [vet, dairy.hire("mia", :milker), dairy.hire("cleo", :collector)] {
+    for client in [vet, dairy.hire("mia", :milker), farm.collector] {
       expect client.get("/changes").status() == 403
     }
 
@@ -84,11 +84,11 @@ test "a withheld cow's old tag stays on record, and the record outlasts a restar
     expect manager.put("/tanks/2", `{"name":"North silo"}`).status() == 200
 
     renames: List<Item> = [
-      Item { by: 4, kind: "tank_renamed", subject_id: 2, from: "Silo", to: "North silo" },
-      Item { by: 4, kind: "cow_renamed", subject_id: 1, from: "A12", to: "Z99" },
+      Item { by: 5, kind: "tank_renamed", subject_id: 2, from: "Silo", to: "North silo" },
+      Item { by: 5, kind: "cow_renamed", subject_id: 1, from: "A12", to: "Z99" },
     ]
 
-    items = renames + first_three_accounts()
+    items = renames + first_accounts()
     expect listed().items == items
     expect manager.get("/cows/1").json_at("withheld") == "true"
 
@@ -152,8 +152,8 @@ test "each change that's carried out adds one true item, and nothing else adds a
   set_time_limit(5m)
   with_server(() => {
     ((farm, manager), _) = (farm_with_a_second_manager(), dairy.new_cow("B7"))
-    var rng = random.new(seed), items = first_three_accounts()
-    var clients: List<TestClient> = [admin(), farm.vet, farm.milker, manager]
+    var rng = random.new(seed), items = first_accounts()
+    var clients: List<TestClient> = [admin(), farm.vet, farm.milker, farm.collector, manager]
     for step in 0..20 {
       by = 1 + rng.below(clients.size)
       attempt = any_attempt(edit rng, by, clients.size)
@@ -185,14 +185,14 @@ test "each change that's carried out adds one true item, and nothing else adds a
 test "a manager who ends their own token is on record, as is one who changes nothing" {
   with_server(() => {
     (_, first) = farm_with_a_second_manager()
-    second = with_token("max", first.post("/accounts/4/token", "").text_at("token"))
+    second = with_token("max", first.post("/accounts/5/token", "").text_at("token"))
     expect rename_cow(second, 1, "A12") == 200
-    for client in [second, admin()] { expect client.delete("/accounts/4/token").status() == 204 }
+    for client in [second, admin()] { expect client.delete("/accounts/5/token").status() == 204 }
     expect listed().items[..4] == [
-      Item { by: 1, kind: "token_revoked", subject_id: 4 },
-      Item { by: 4, kind: "token_revoked", subject_id: 4 },
-      Item { by: 4, kind: "cow_renamed", subject_id: 1, from: "A12", to: "A12" },
-      Item { by: 4, kind: "token_replaced", subject_id: 4 },
+      Item { by: 1, kind: "token_revoked", subject_id: 5 },
+      Item { by: 5, kind: "token_revoked", subject_id: 5 },
+      Item { by: 5, kind: "cow_renamed", subject_id: 1, from: "A12", to: "A12" },
+      Item { by: 5, kind: "token_replaced", subject_id: 5 },
     ]
   })
 }

@@ -1,29 +1,31 @@
 import keys
 import server/scenarios
 import ./access { Role }
-import ./dairy { causes_of, fake_keys, farm_with_one_of_each, hire, new_tank, with_server }
+import ./dairy {
+  causes_of, fake_keys, farm_with_one_of_each, hire, new_tank, open_farm, with_server,
+}
 
 with scenarios, Keys, KeyChecks = fake_keys()
 
 test "a collection needs a known tank, and a docket of 1 to 200 characters, which others may share" {
   with_server(() => {
-    (collector, tank) = (hire("cleo", :collector), new_tank("Silo"))
-    expect dairy.collect(collector, 99, at: 0).status() == 404
+    (farm, tank) = (open_farm(), new_tank("Silo"))
+    expect farm.collect(99, at: 0).status() == 404
     for load in ["", " ", "é".repeat(201)] {
-      expect dairy.collect(collector, tank, at: 0, load: load).status() == 400
+      expect farm.collect(tank, at: 0, load: load).status() == 400
     }
 
     for load in ["D1", "D1", "é".repeat(200)] {
-      expect dairy.collect(collector, tank, at: 0, load: load).text_at("load") == load
+      expect farm.collect(tank, at: 0, load: load).text_at("load") == load
     }
   })
 }
 
 test "only a collector records a collection" {
   with_server(() => {
-    tank = new_tank("Silo")
+    body = dairy.collection(new_tank("Silo"), at: 0).finish()
     for role in Role.all {
-      status = dairy.collect(hire(role.name, role), tank, at: 0).status()
+      status = hire(role.name, role).post("/collections", body).status()
       expect status == if role == :collector { 201 } else { 403 }
     }
   })
@@ -31,9 +33,10 @@ test "only a collector records a collection" {
 
 test "a blocked tank's collection is recorded once however often it's retried, and clears nothing" {
   with_server(() => {
-    collector = farm_with_one_of_each().keeper_of("collections").with_header("idempotency-key", "k")
-    (first, retry) = (dairy.collect(collector, 2, at: 5), dairy.collect(collector, 2, at: 5))
+    var farm = farm_with_one_of_each()
+    farm.collector = farm.collector.with_header("idempotency-key", "k")
+    (first, retry) = (farm.collect(2, at: 5), farm.collect(2, at: 5))
     expect first.status() == 201 and retry.status() == 201 and retry.body == first.body
-    expect collector.get("/collections").int_at("items.size") == 2 and causes_of(2) == [1]
+    expect farm.collector.get("/collections").int_at("items.size") == 2 and causes_of(2) == [1]
   })
 }

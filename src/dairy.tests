@@ -81,10 +81,6 @@ pub fn collection(tank: Int, at: any When, load: Str = "D1") -> json.Writer {
   json.object().put("tank_id", tank).put("at", at.moment()).put("load", load)
 }
 
-pub fn collect(collector: TestClient, tank: Int, at: any When, load: Str = "D1") -> Reply {
-  collector.post("/collections", collection(tank, at, load).finish())
-}
-
 pub fn notice(collection_id: Int, treatments: [Int], told: Str = "Creamery intake") -> json.Writer {
   json.object()
     .put("collection_id", collection_id)
@@ -98,20 +94,35 @@ pub fn notify(manager: TestClient, collection_id: Int, treatments: [Int]) -> Rep
 
 pub fn recall_of(id: Int) -> Text { admin().get("/collections/{id}").text_at("recall") }
 
-pub data Farm { vet: TestClient, milker: TestClient, collector: TestClient? = none }
+pub data Farm { vet: TestClient, milker: TestClient, collector: TestClient }
 
+// Account 2 is the vet, 3 the milker, and 4 the collector.
 pub fn open_farm() -> Farm {
-  Farm { vet: hire("vera", :veterinarian), milker: hire("milo", :milker) }
+  Farm {
+    vet: hire("vera", :veterinarian),
+    milker: hire("milo", :milker),
+    collector: hire("cleo", :collector),
+  }
 }
 
-// Account 2 is the vet, 3 the milker, and 4 the manager that's returned. The milker has added cow
-// 1, A12, and tanks 1 and 2, Parlor and Silo.
-pub fn farm_with_a_second_manager() -> (Farm, TestClient) {
-  (farm, manager) = (open_farm(), hire("max", :manager))
+// The milker has added cow 1, A12, and tanks 1 and 2, Parlor and Silo.
+pub fn small_farm() -> Farm {
+  farm = open_farm()
   _ = farm.milker.post("/cows", `{"tag":"A12"}`)
   _ = farm.milker.post("/tanks", `{"name":"Parlor"}`)
   _ = farm.milker.post("/tanks", `{"name":"Silo"}`)
-  (farm, manager)
+  farm
+}
+
+// The manager that's returned is account 5.
+pub fn farm_with_a_second_manager() -> (Farm, TestClient) { (small_farm(), hire("max", :manager)) }
+
+// There are four tanks, and tank 1 got cow 1's withheld milk at that hour.
+pub fn farm_with_a_blocked_tank(at: Int) -> Farm {
+  farm = small_farm()
+  for tank in 3..=4 { expect new_tank("Tank {tank}") == tank }
+  _ = (farm.treat(1, at: at - 10, hours: 24), farm.milk(1, 1, at))
+  farm
 }
 
 pub fn Farm.treat(self, cow: Int, at: any When, hours: Int, medicine: Str = "Penicillin") -> Reply {
@@ -128,6 +139,10 @@ pub fn Farm.pump(self, from: Int, to: Int, at: any When) -> Reply {
 
 pub fn Farm.clean(self, tank: Int, at: any When) -> Reply {
   @milker.post("/cleanouts", cleanout(tank, at).finish())
+}
+
+pub fn Farm.collect(self, tank: Int, at: any When, load: Str = "D1") -> Reply {
+  @collector.post("/collections", collection(tank, at, load).finish())
 }
 
 pub fn id_of(created: Reply) -> Int { created.int_at("id") }
@@ -152,17 +167,14 @@ pub fn correcting(id: Int, take body: json.Writer, reason: Str = "a slip") -> Te
 pub const kinds: List<Text> = ["treatments", "milkings", "transfers", "cleanouts", "collections"]
 
 // Each entry has the id 1. Cow 1 is still withheld, tank 1 has been cleaned, and tank 2 is blocked.
-// Account 4 is the collector.
 pub fn farm_with_one_of_each() -> Farm {
   (farm, cow, north, south) = (open_farm(), new_cow("A12"), new_tank("North"), new_tank("South"))
   _ = farm.treat(cow, at: 0, hours: 1000)
   _ = farm.milk(cow, north, at: 1)
   _ = farm.pump(north, south, at: 2)
   _ = farm.clean(north, at: 3)
-
-  collector = hire("cole", :collector)
-  _ = collect(collector, south, at: 3)
-  Farm { ..farm, collector }
+  _ = farm.collect(south, at: 3)
+  farm
 }
 
 pub table role_for(kind: Str) -> Role {
@@ -174,7 +186,7 @@ pub table role_for(kind: Str) -> Role {
 pub fn Farm.keeper_of(self, kind: Str) -> TestClient {
   match role_for(kind) {
     :veterinarian => @vet
-    :collector => @collector else panic("this farm has no collector")
+    :collector => @collector
     else => @milker
   }
 }

@@ -38,7 +38,7 @@ test "the database refuses to lose an entry, rewrite one or bring one back" {
       // The notice comes last, so that it isn't a foreign key that protects its collection.
       if i == kinds.size {
         _ = (farm.treat(1, at: 0, hours: 24), farm.milk(1, 1, at: 1))
-        _ = dairy.collect(farm.keeper_of("collections"), 1, at: 2)
+        _ = farm.collect(1, at: 2)
         expect notify(manager, 2, [2]).status() == 201
       }
 
@@ -80,7 +80,7 @@ const rewrites: List<List<Sql>> = [
 test "no column of an entry can be changed, even while it's being voided" {
   with_server(() => {
     (farm, _, _) = (farm_with_one_of_each(), dairy.new_cow("B7"), dairy.new_tank("East"))
-    _ = dairy.collect(farm.keeper_of("collections"), 2, at: 4)
+    _ = farm.collect(2, at: 4)
     _ = notify(dairy.hire("max", :manager), 1, [1])
     common: List<Sql> = ["id = 9", "recorded_by = 1", "recorded_at = recorded_at + interval '1s'"]
     for i, name in entry_tables {

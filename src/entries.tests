@@ -4,8 +4,8 @@ import server/scenarios { Reply }
 import server/test_db
 import ./access { Role }
 import ./dairy {
-  Farm, causes_of, correcting, fake_keys, farm_with_a_second_manager, farm_with_one_of_each, hire,
-  kinds, new_cow, new_tank, strike_out, with_server,
+  Farm, causes_of, correcting, fake_keys, farm_with_a_blocked_tank, farm_with_one_of_each, hire,
+  kinds, new_cow, new_tank, small_farm, strike_out, with_server,
 }
 
 with scenarios, Keys, KeyChecks = fake_keys()
@@ -61,7 +61,7 @@ test "when two milkers void an entry at once, only one is recorded" {
 
 test "a voided entry stays on record, with who voided it, when and why" {
   with_server(() => {
-    (farm, collector) = (farm_with_one_of_each(), hire("cleo", :collector))
+    (farm, collector) = (farm_with_one_of_each(), hire("cole", :collector))
     for i, kind in kinds {
       expect not collector.get("/{kind}/1").contains("void")
       _ = strike_out(farm.keeper_of(kind), "/{kind}/1")
@@ -95,7 +95,7 @@ test "lists begin with what happened last, and can be narrowed and paged" {
     _ = farm.milk(cow, 2, at: 1)
     _ = farm.pump(2, 1, at: 0)
     _ = farm.clean(2, at: 0)
-    _ = dairy.collect(farm.keeper_of("collections"), 1, at: 0)
+    _ = farm.collect(1, at: 0)
 
     expect farm.listed("/treatments") == [2, 1] and farm.listed("/treatments?cow_id=1") == [1]
     expect farm.listed("/milkings") == [3, 1, 2] and farm.listed("/milkings?cow_id=2") == [3, 2]
@@ -220,7 +220,7 @@ fn Farm.enter(self, kind: Str, at: Moment, is_correction: Bool = false) -> Reply
 
 test "entries from a fast clock keep their times, and count at once" {
   with_server(() => {
-    ((farm, _), now) = (farm_with_a_second_manager(), Clock.now())
+    (farm, now) = (small_farm(), Clock.now())
     for (kind, field, lead) in [
       ("treatments", "given_at", 20s),
       ("milkings", "at", 30s),
@@ -256,8 +256,7 @@ test "an entry may be 60 seconds ahead and no more, and a cleanout may not be ah
 
 test "cleaning a tank doesn't clear one that its milk has already gone to, by a fast clock" {
   with_server(() => {
-    (farm, _) = farm_with_a_second_manager()
-    _ = (farm.treat(1, at: 0, hours: 24), farm.milk(1, 1, at: 1))
+    farm = farm_with_a_blocked_tank(at: 10)
     expect farm.enter("transfers", Clock.now() + 40s).status() == 201
     expect causes_of(2) == [1]
 

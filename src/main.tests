@@ -40,16 +40,17 @@ fn set_up_staff(name: Str) -> Customer {
   farm = dairy.Farm {
     vet: hire("{name} vet", :veterinarian),
     milker: hire("{name} milker", :milker),
+    collector: hire("{name} collector", :collector),
   }
 
-  (manager, collector) = (hire("{name} manager", :manager), hire("{name} collector", :collector))
+  (manager, collector) = (hire("{name} manager", :manager), farm.collector)
   (cow, north, south) = (new_cow(name), new_tank("{name} north"), new_tank("{name} south"))
   for round in 0..2 {
     treatment = id_of(farm.treat(cow, at: 0, hours: 24))
     _ = farm.milk(cow, north, at: 1)
     _ = farm.pump(north, south, at: 2)
     _ = farm.clean(north, at: 3)
-    notice = dairy.notify(manager, id_of(dairy.collect(collector, south, at: 3)), [treatment])
+    notice = dairy.notify(manager, id_of(farm.collect(south, at: 3)), [treatment])
     if round == 1 { _ = strike_out(manager, "/notices/{id_of(notice)}") }
   }
 
@@ -57,7 +58,7 @@ fn set_up_staff(name: Str) -> Customer {
   _ = strike_out(farm.milker, "/milkings/{id_of(farm.milk(cow, north, at: 5))}")
   _ = strike_out(farm.milker, "/transfers/{id_of(farm.pump(north, south, at: 6))}")
   _ = strike_out(farm.milker, "/cleanouts/{id_of(farm.clean(north, at: 7))}")
-  _ = strike_out(collector, "/collections/{id_of(dairy.collect(collector, south, at: 8))}")
+  _ = strike_out(collector, "/collections/{id_of(farm.collect(south, at: 8))}")
 
   spare =
     manager.post("/accounts", json.object().put("name", name).put("role", Role.milker).finish())
@@ -96,8 +97,8 @@ test "someone who isn't signed in can't tell that a tank is blocked" {
   two_worlds.run(with_server, worlds => {
     (farm, cow, tank) = (open_farm(), new_cow("A12"), new_tank("North"))
     (revoked, replaced) = (hire("rex", :manager), hire("ria", :veterinarian))
-    expect admin().delete("/accounts/4/token").status() == 204
-    expect admin().post("/accounts/5/token", "").status() == 201
+    expect admin().delete("/accounts/5/token").status() == 204
+    expect admin().post("/accounts/6/token", "").status() == 201
 
     _ = farm.milk(cow, tank, at: 1)
     _ = worlds.secretly(
@@ -112,7 +113,7 @@ test "no reply to anyone but a manager shows that someone else's token was repla
   set_time_limit(5m)
   two_worlds.run(with_server, worlds => {
     farm = dairy.farm_with_one_of_each()
-    others = [farm.milker, hire("cleo", :collector), anonymous()]
+    others = [farm.milker, farm.collector, anonymous()]
     _ = worlds.secretly(
       owner: farm.vet,
       outsiders: others,

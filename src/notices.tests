@@ -63,8 +63,7 @@ test "only a manager records or voids a notice" {
 test "a notice has to say whom, and name only the causes of a standing collection, each once" {
   with_server(() => {
     farm = farm_with_one_of_each()
-    collector = farm.keeper_of("collections")
-    _ = (farm.treat(1, at: 2, hours: 5), dairy.collect(collector, 1, at: 4))
+    _ = (farm.treat(1, at: 2, hours: 5), farm.collect(1, at: 4))
 
     expect notify(admin(), 1, []).status() == 400 and notify(admin(), 1, [1, 1]).status() == 400
     for told in [" ", "é".repeat(201)] {
@@ -75,7 +74,7 @@ test "a notice has to say whom, and name only the causes of a standing collectio
     for other in [2, 99] { expect notify(admin(), 1, [1, other]).status() == 409 }
     expect notify(admin(), 2, [1]).status() == 409
 
-    _ = strike_out(collector, "/collections/1")
+    _ = strike_out(farm.collector, "/collections/1")
     expect notify(admin(), 1, [1]).status() == 409
     expect test_db.rows("select * from notice").is_empty()
   })

@@ -9,16 +9,11 @@ import ./database
 import ./main
 import ./model
 import ./dairy {
-  Farm, admin, causes_of, correcting, fake_keys, hire, id_of, new_cow, new_tank, notify, open_farm,
-  recall_of, strike_out, start_hour, with_server,
+  Farm, admin, causes_of, correcting, fake_keys, farm_with_a_blocked_tank, hire, id_of, new_cow,
+  notify, open_farm, recall_of, small_farm, start_hour, strike_out, with_server,
 }
 
 with scenarios, Keys, KeyChecks = fake_keys()
-
-fn small_farm() -> Farm {
-  _ = (new_cow("A12"), new_cow("B7"), new_tank("Parlor"), new_tank("Silo"))
-  Farm { ..open_farm(), collector: hire("cleo", :collector) }
-}
 
 data Listing is Json { items: List<model.Report>, next: Text? }
 
@@ -42,7 +37,7 @@ fn farm_with_a_forgotten_treatment() -> Farm {
   for day in 0..3 {
     _ = (farm.milk(1, 1, at: 24 * day + 5), farm.pump(1, 2, at: 24 * day + 6))
     _ = farm.clean(1, at: 24 * day + 7)
-    load = dairy.collect(farm.keeper_of("collections"), 2, at: 24 * day + 8, load: "D{day + 1}")
+    load = farm.collect(2, at: 24 * day + 8, load: "D{day + 1}")
     expect load.status() == 201 and load.body.ends_with(`"causes":[],"notices":[],"recall":"none"}`)
     _ = farm.clean(2, at: 24 * day + 9)
   }
@@ -63,7 +58,7 @@ test "a late treatment recalls the loads that took its milk, though every tank i
     expect recalled("?limit=1") == [3] and recalled(second_page) == [2]
     expect listing(second_page).next is none
 
-    for client in [farm.vet, farm.milker, farm.keeper_of("collections")] {
+    for client in [farm.vet, farm.milker, farm.collector] {
       expect client.get("/recalls").body == admin().get("/recalls").body
     }
   })
@@ -77,7 +72,7 @@ test "a notice covers only the treatments that it names, and only while it stand
     _ = farm.milk(1, 2, at: 31)
     expect summary(2) == "notified 1:[2, 4], notices [1]"
 
-    _ = (farm.milk(2, 1, at: 29), farm.treat(2, at: 28, hours: 12))
+    _ = (new_cow("B7"), farm.milk(2, 1, at: 29), farm.treat(2, at: 28, hours: 12))
     expect summary(2) == "open 1:[2, 4] 2:[5], notices [1]"
     expect notify(admin(), 2, [1]).status() == 201 and recall_of(2) == "open"
     expect notify(admin(), 2, [2]).status() == 201 and recall_of(2) == "notified"
@@ -99,21 +94,21 @@ test "no earlier notice covers a corrected treatment or a corrected collection" 
     expect notify(admin(), 2, [1, 2]).status() == 409
     expect notify(admin(), 2, [2]).status() == 201 and recall_of(2) == "notified"
 
-    collector = farm.keeper_of("collections")
     _ = farm.correct("collections", 2, dairy.collection(2, at: 32, load: "D9"))
-    expect summary(2) == "none, notices [1, 3]" and collector.get("/collections/2").contains("void")
+    expect summary(2) == "none, notices [1, 3]"
+      and farm.collector.get("/collections/2").contains("void")
     expect summary(4) == "open 2:[2], notices []" and recalled() == [4]
   })
 }
 
 test "a retry shows a load as it was, and the load itself follows a late treatment and a new tag" {
   with_server(() => {
-    farm = small_farm()
-    collector = farm.keeper_of("collections").with_header("idempotency-key", "k")
+    var farm = small_farm()
+    farm.collector = farm.collector.with_header("idempotency-key", "k")
     _ = farm.milk(1, 1, at: 5)
-    first = dairy.collect(collector, 1, at: 8)
+    first = farm.collect(1, at: 8)
     _ = farm.treat(1, at: 0, hours: 96)
-    retry = dairy.collect(collector, 1, at: 8)
+    retry = farm.collect(1, at: 8)
     expect first.text_at("recall") == "none" and retry.status() == 201 and retry.body == first.body
     expect admin().get("/collections").int_at("items.size") == 1
     expect recall_of(1) == "open" and recalled() == [1]
@@ -133,15 +128,14 @@ test "a retry shows a load as it was, and the load itself follows a late treatme
 test "milk that's carried between two silos opens each load, until both are clean at once" {
   with_server(() => {
     farm = small_farm()
-    collector = farm.keeper_of("collections")
     _ = (farm.treat(1, at: 0, hours: 6), farm.milk(1, 1, at: 5))
-    _ = (dairy.collect(collector, 1, at: 8), farm.pump(1, 2, at: 9), farm.clean(1, at: 10))
-    _ = (dairy.collect(collector, 2, at: 11), farm.pump(2, 1, at: 12), farm.clean(2, at: 13))
-    _ = dairy.collect(collector, 1, at: 14)
+    _ = (farm.collect(1, at: 8), farm.pump(1, 2, at: 9), farm.clean(1, at: 10))
+    _ = (farm.collect(2, at: 11), farm.pump(2, 1, at: 12), farm.clean(2, at: 13))
+    _ = farm.collect(1, at: 14)
     expect recalled() == [3, 2, 1] and causes_of(1) == [1] and causes_of(2).is_empty()
 
     _ = (farm.clean(1, at: 15), farm.pump(1, 2, at: 16))
-    expect dairy.collect(collector, 2, at: 17).text_at("recall") == "none"
+    expect farm.collect(2, at: 17).text_at("recall") == "none"
     expect recalled() == [3, 2, 1] and causes_of(1).is_empty() and causes_of(2).is_empty()
   })
 }
@@ -152,7 +146,7 @@ test "a load takes what came at its own moment, and the latest load is listed fi
     _ = (farm.treat(1, at: 0, hours: 96), farm.milk(1, 1, at: 10))
     _ = (farm.pump(1, 2, at: 10), farm.clean(2, at: 12))
     states = [(2, 9), (2, 10), (2, 12), (2, 13), (1, 12), (1, 15)].map(((tank, at)) => {
-      dairy.collect(farm.keeper_of("collections"), tank, at).text_at("recall")
+      farm.collect(tank, at).text_at("recall")
     })
 
     expect states == ["none", "open", "open", "none", "open", "open"]
@@ -164,10 +158,8 @@ test "a load takes what came at its own moment, and the latest load is listed fi
 
 test "cleaning a tank doesn't clear a load that has already left it, by a fast clock" {
   with_server(() => {
-    farm = small_farm()
-    collector = farm.keeper_of("collections")
-    _ = (farm.treat(1, at: start_hour - 2, hours: 96), farm.milk(1, 1, at: start_hour - 1))
-    recorded = dairy.collect(collector, 1, Clock.now() + 40s)
+    farm = farm_with_a_blocked_tank(at: start_hour - 1)
+    recorded = farm.collect(1, Clock.now() + 40s)
     expect recorded.status() == 201 and recorded.text_at("recall") == "open"
 
     wait(1s)
@@ -182,13 +174,6 @@ test "cleaning a tank doesn't clear a load that has already left it, by a fast c
   })
 }
 
-// Tank 1 of three has cow 1's withheld milk.
-fn farm_with_a_blocked_tank() -> Farm {
-  (farm, _) = (small_farm(), new_tank("Spare"))
-  _ = (farm.treat(1, at: start_hour - 2, hours: 96), farm.milk(1, 1, at: start_hour - 1))
-  farm
-}
-
 // The tank is cleaned a second from now, by a true clock, and then two minutes pass.
 fn Farm.clean_promptly(self, tank: Int) {
   wait(1s)
@@ -198,9 +183,8 @@ fn Farm.clean_promptly(self, tank: Int) {
 
 test "a fast clock's load stays open however often its docket is corrected, until its time is" {
   with_server(() => {
-    (farm, at) = (farm_with_a_blocked_tank(), Clock.now() + 40s)
-    collector = farm.keeper_of("collections")
-    _ = dairy.collect(collector, 1, at)
+    (farm, at) = (farm_with_a_blocked_tank(at: start_hour - 1), Clock.now() + 40s)
+    _ = farm.collect(1, at)
     farm.clean_promptly(1)
     for id in 2..=3 {
       reply = farm.correct("collections", id - 1, dairy.collection(1, at, "D{id}"))
@@ -226,14 +210,14 @@ test "a fast clock's load stays open however often its docket is corrected, unti
 test "a fast clock's load is always listed once while two collectors correct its docket" {
   set_time_limit(5m)
   with_server(() => {
-    (farm, at) = (farm_with_a_blocked_tank(), Clock.now() + 40s)
-    collectors = [farm.keeper_of("collections"), hire("cole", :collector)]
-    _ = dairy.collect(collectors[0], 1, at)
+    (farm, at) = (farm_with_a_blocked_tank(at: start_hour - 1), Clock.now() + 40s)
+    collectors = [farm.collector, hire("cole", :collector)]
+    _ = farm.collect(1, at)
     farm.clean_promptly(1)
+    correction = correcting(1, dairy.collection(1, at, "D2"))
     statuses = simulate(only: [], () => tasks.map_index(3, i => {
       if i < 2 {
-        return collectors[i].post("/collections", correcting(1, dairy.collection(1, at, "D2")))
-          .status()
+        return collectors[i].post("/collections", correction).status()
       }
 
       for _ in 0..4 { expect recalled().size == 1 }
@@ -247,10 +231,10 @@ test "a fast clock's load is always listed once while two collectors correct its
 
 test "a fast clock's transfer takes its milk to each corrected destination, and to the load there" {
   with_server(() => {
-    (farm, at) = (farm_with_a_blocked_tank(), Clock.now() + 40s)
+    (farm, at) = (farm_with_a_blocked_tank(at: start_hour - 1), Clock.now() + 40s)
     _ = farm.pump(1, 2, at)
     farm.clean_promptly(1)
-    _ = dairy.collect(farm.keeper_of("collections"), 3, Clock.now())
+    _ = farm.collect(3, Clock.now())
     expect causes_of(2) == [1] and recalled().is_empty()
 
     for i, to in [3, 2, 3] {
@@ -268,9 +252,8 @@ test "a fast clock's transfer takes its milk to each corrected destination, and 
 
 test "a correction of the tank that the milk left is a new entry" {
   with_server(() => {
-    (farm, at) = (farm_with_a_blocked_tank(), Clock.now() + 40s)
-    collector = farm.keeper_of("collections")
-    _ = dairy.collect(collector, 2, at)
+    (farm, at) = (farm_with_a_blocked_tank(at: start_hour - 1), Clock.now() + 40s)
+    _ = farm.collect(2, at)
     _ = farm.pump(2, 3, at)
     farm.clean_promptly(1)
 
@@ -283,18 +266,18 @@ test "a correction of the tank that the milk left is a new entry" {
 test "no refused request changes the recalls, and nor does a restart" {
   with_server(() => {
     farm = farm_with_a_forgotten_treatment()
-    (collector, before) = (farm.keeper_of("collections"), admin().get("/recalls").body)
+    before = admin().get("/recalls").body
     for client in [hire("max", :manager), farm.vet, farm.milker] {
-      expect dairy.collect(client, 2, at: 56).status() == 403
+      expect client.post("/collections", dairy.collection(2, at: 56).finish()).status() == 403
       expect strike_out(client, "/collections/3").status() == 403
     }
 
-    expect notify(collector, 3, [1]).status() == 403
-    expect collector.post("/cleanouts", dairy.cleanout(2, at: 55).finish()).status() == 403
-    expect collector.post("/cows", `{"tag":"C3"}`).status() == 403
+    expect notify(farm.collector, 3, [1]).status() == 403
+    expect farm.collector.post("/cleanouts", dairy.cleanout(2, at: 55).finish()).status() == 403
+    expect farm.collector.post("/cows", `{"tag":"C3"}`).status() == 403
     expect anonymous().get("/recalls").status() == 401
-    expect dairy.collect(collector, 99, at: 56).status() == 404
-    expect dairy.collect(collector, 2, at: 56, load: " ").status() == 400
+    expect farm.collect(99, at: 56).status() == 404
+    expect farm.collect(2, at: 56, load: " ").status() == 400
 
     expect notify(admin(), 3, []).status() == 400 and notify(admin(), 3, [1, 1]).status() == 400
     expect admin().post("/notices", dairy.notice(3, [1], told: " ").finish()).status() == 400
@@ -333,7 +316,8 @@ test "a database from before collections keeps its entries, and an old token can
     }
 
     expect causes_of(1).is_empty() and causes_of(2) == [1] and recalled().is_empty()
-    expect id_of(dairy.collect(cleo, 2, at: 0)) == 1 and recalled() == [1]
+    collected = cleo.post("/collections", dairy.collection(2, at: 0).finish())
+    expect id_of(collected) == 1 and recalled() == [1]
   })
 }
 
@@ -359,10 +343,10 @@ test "an older version's corrections stay as they are, and a new docket changes 
   test_db.run(main.main, steps, inserts: old_entries + old_corrections, () => {
     expect causes_of(1).is_empty() and recalled() == [1]
 
-    collector = hire("cleo", :collector)
+    farm = open_farm()
     for (id, recall) in [(1, "open"), (3, "none")] {
-      body = correcting(id, dairy.collection(2, at: 0, load: "D9"))
-      expect collector.post("/collections", body).text_at("recall") == recall
+      corrected = farm.correct("collections", id, dairy.collection(2, at: 0, load: "D9"))
+      expect corrected.text_at("recall") == recall
     }
 
     expect recalled() == [4]

@@ -4,10 +4,7 @@ import keys
 import server/db { Schema }
 import server/scenarios { kill, start, wait }
 import server/test_db
-import ./dairy {
-  admin, causes_of, correcting, fake_keys, hire, new_cow, new_tank, open_farm, start_hour,
-  with_server,
-}
+import ./dairy { admin, causes_of, fake_keys, farm_with_a_blocked_tank, start_hour, with_server }
 import ./database { Migrations }
 import ./main
 
@@ -31,17 +28,15 @@ fn refusal<Version: Schema>() -> Text {
 
 test "no version that would clear a tank after a fast clock's corrections starts on them" {
   with_server(() => {
-    (farm, collector) = (open_farm(), hire("cleo", :collector))
-    _ = (new_cow("A12"), new_tank("Parlor"), new_tank("Silo"), new_tank("Spare"))
-    _ = (farm.treat(1, at: start_hour - 2, hours: 96), farm.milk(1, 1, at: start_hour - 1))
+    farm = farm_with_a_blocked_tank(at: start_hour - 1)
     ahead = Clock.now() + 40s
-    _ = (farm.pump(1, 2, ahead), dairy.collect(collector, 1, ahead))
+    _ = (farm.pump(1, 2, ahead), farm.collect(1, ahead))
 
     wait(1s)
     expect farm.clean(1, Clock.now()).status() == 201
     wait(1s)
     _ = farm.correct("transfers", 1, dairy.transfer(1, 3, ahead))
-    _ = collector.post("/collections", correcting(1, dairy.collection(1, ahead, "D2")))
+    _ = farm.correct("collections", 1, dairy.collection(1, ahead, "D2"))
 
     kill()
     expect refusal<BeforeWithheld>().contains("rollback")
