@@ -4,7 +4,10 @@ import random
 import tasks
 import server/scenarios { TestClient, anonymous, kill, start, wait }
 import server/test_db
-import ./dairy { admin, fake_keys, farm_with_a_second_manager, start_hour, with_server, with_token }
+import ./dairy {
+  admin, fake_keys, farm_with_a_second_manager, page_of, pages_of, start_hour, with_server,
+  with_token,
+}
 
 with scenarios, Keys, KeyChecks = fake_keys()
 
@@ -16,9 +19,7 @@ Item is Json {
   to as "new"
 }
 
-data Listing is Json { items: List<Item>, next: Text? }
-
-fn listed(query: Str = "") -> Listing { json.decode<Listing>(admin().get("/changes{query}").body) }
+fn listed() -> List<Item> { page_of<Item>("/changes").items }
 
 fn first_accounts() -> List<Item> {
   [5, 4, 3, 2].map(subject_id => Item { by: 1, kind: "account_added", subject_id })
@@ -33,7 +34,7 @@ test "each new account is on record, and a refusal to end account 1's token isn'
       }
     }
 
-    expect listed().items == first_accounts()
+    expect listed() == first_accounts()
   })
 }
 
@@ -89,7 +90,7 @@ test "a withheld cow's old tag stays on record, and the record outlasts a restar
     ]
 
     items = renames + first_accounts()
-    expect listed().items == items
+    expect listed() == items
     expect manager.get("/cows/1").json_at("withheld") == "true"
 
     before = manager.get("/changes").body
@@ -99,12 +100,7 @@ test "a withheld cow's old tag stays on record, and the record outlasts a restar
     start([])
     expect manager.get("/changes").body == before
 
-    var page = listed("?limit=2"), pages: List<List<Item>> = [copy page.items]
-    while page.next is some(next) {
-      page = listed("?limit=2&after={next}")
-      pages.push(page.items)
-    }
-
+    pages = pages_of<Item>("/changes", limit: 2)
     expect pages == [copy items[..2], copy items[2..4], copy items[4..]]
   })
 }
@@ -176,7 +172,7 @@ test "each change that's carried out adds one true item, and nothing else adds a
         _ = client.call(attempt.method, attempt.path, attempt.body)
       }
 
-      expect listed().items == items
+      expect listed() == items
       wait(1m)
     }
   })
@@ -188,7 +184,7 @@ test "a manager who ends their own token is on record, as is one who changes not
     second = with_token("max", first.post("/accounts/5/token", "").text_at("token"))
     expect rename_cow(second, 1, "A12") == 200
     for client in [second, admin()] { expect client.delete("/accounts/5/token").status() == 204 }
-    expect listed().items[..4] == [
+    expect listed()[..4] == [
       Item { by: 1, kind: "token_revoked", subject_id: 5 },
       Item { by: 5, kind: "token_revoked", subject_id: 5 },
       Item { by: 5, kind: "cow_renamed", subject_id: 1, from: "A12", to: "A12" },
@@ -199,7 +195,7 @@ test "a manager who ends their own token is on record, as is one who changes not
 
 // Expects the renames to lead, one by one, from the first name to the stored one. Returns them.
 fn unbroken_renames(first_name: Str) -> List<Item> {
-  renames = listed().items.filter(item => item.to is not none).reversed()
+  renames = listed().filter(item => item.to is not none).reversed()
   var name: Text? = first_name
   for rename in renames {
     expect rename.from == name

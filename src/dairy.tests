@@ -1,9 +1,9 @@
 // Helpers for tests that run the real server beside an empty database, on a simulated network and
 // clock.
-import json
+import json { Json }
 import keys { FakeKeys }
 import time
-import server/db { Schema }
+import server/db { Page, Schema }
 import server/scenarios { Reply, TestClient, as_user }
 import server/test_db
 import ./access { Role }
@@ -153,6 +153,25 @@ pub fn causes_of(tank: Int) -> List<Int> {
   count = status.int_at("causes.size")
   expect status.json_at("blocked") == "{count > 0}"
   List.filled_by(count, i => status.int_at("causes.{i}.treatment_id"))
+}
+
+// Takes a list's path, with any query.
+pub fn page_of<T: Json + Owned>(path: Str) -> Page<T> {
+  json.decode<Page<T>>(admin().get(path).body)
+}
+
+// Reads a list to its end. Every page but the last has to be full, and only the first may be empty.
+pub fn pages_of<T: Json + Copy + Owned>(path: Str, limit: Int) -> List<List<T>> {
+  var page = page_of<T>("{path}?limit={limit}")
+  var pages: List<List<T>> = [copy page.items]
+  while page.next is some(next) {
+    expect page.items.size == limit
+    page = page_of<T>("{path}?limit={limit}&after={next}")
+    expect not page.items.is_empty()
+    pages.push(page.items)
+  }
+
+  pages
 }
 
 // Takes an entry's path, such as "/milkings/1".

@@ -1,10 +1,11 @@
 // Enters the same history in the server and in model.tests' plain register, which have to agree.
-import json { Json }
+import json
 import keys
 import random
 import server/scenarios { TestClient, move_clock }
 import ./dairy {
-  admin, causes_of, fake_keys, hire, hour, id_of, new_cow, new_tank, start_hour, with_server,
+  admin, causes_of, fake_keys, hire, hour, id_of, new_cow, new_tank, pages_of, start_hour,
+  with_server,
 }
 import ./model {
   Cause, CowStatus, Entry, Event, Notice, Record, Report, Residue, TankStatus, WithheldCow,
@@ -117,20 +118,9 @@ fn History.causes_of_load(self, id: Int) -> List<Cause> {
 
 fn report_shown(id: Int) -> Report { json.decode<Report>(admin().get("/collections/{id}").body) }
 
-data Listing is Json { items: List<json.RawJson>, next: Text? }
-
 // Reads a list to its end, two at a time.
 fn items_shown(path: Str) -> List<Text> {
-  var page = json.decode<Listing>(admin().get("{path}?limit=2").body)
-  var listed = copy page.items
-  while page.next is some(next) {
-    expect page.items.size == 2
-    page = json.decode<Listing>(admin().get("{path}?limit=2&after={next}").body)
-    expect not page.items.is_empty()
-    listed.extend(page.items)
-  }
-
-  listed.map(item => "{item.text()}")
+  pages_of<json.RawJson>(path, limit: 2).join([]).map(item => "{item.text()}")
 }
 
 fn withheld_shown() -> List<WithheldCow> {
@@ -166,18 +156,10 @@ fn History.expect_agreement(self) {
   @expect_true_reports()
 }
 
-data Page is Json { items: List<Record>, next: Text? }
-
 // Reads each list to its end, in pages so short that many end among entries of the same moment.
 fn History.expect_every_entry_on_record(self) {
   for path, records in @records {
-    var page = json.decode<Page>(admin().get("{path}?limit=4").body)
-    var listed = copy page.items
-    while page.next is some(next) {
-      page = json.decode<Page>(admin().get("{path}?limit=4&after={next}").body)
-      listed.extend(page.items)
-    }
-
+    listed = pages_of<Record>(path, limit: 4).join([])
     expect listed == records.sorted_by(record => (record.time(), record.id)).reversed()
   }
 }

@@ -8,7 +8,7 @@ import unicode
 import server/db { Schema }
 import server/scenarios { Reply, TestClient }
 import server/test_db
-import ./dairy { admin, causes_of, fake_keys, hire, with_server }
+import ./dairy { admin, causes_of, fake_keys, hire, page_of, with_server }
 import ./database
 import ./main
 
@@ -28,9 +28,8 @@ fn Kind.rename(self, id: Int, label: Str, by: TestClient = admin()) -> Reply {
 }
 
 data Item is Json { id: Int, tag: Text? = none, name: Text? = none }
-data Listing is Json { items: List<Item> }
 
-fn listed(path: Str) -> List<Item> { json.decode<Listing>(admin().get(path).body).items }
+fn listed(path: Str) -> List<Item> { page_of<Item>(path).items }
 
 fn Kind.labels(self) -> List<Text> { listed(@path).filter_map(item => item.tag else item.name) }
 

@@ -1,4 +1,4 @@
-import json { Json }
+import json
 import keys
 import sql
 import tasks
@@ -10,15 +10,18 @@ import ./main
 import ./model
 import ./dairy {
   Farm, admin, causes_of, correcting, fake_keys, farm_with_a_blocked_tank, hire, id_of, new_cow,
-  notify, open_farm, recall_of, small_farm, start_hour, strike_out, with_server,
+  notify, open_farm, page_of, pages_of, recall_of, small_farm, start_hour, strike_out, with_server,
 }
 
 with scenarios, Keys, KeyChecks = fake_keys()
 
-data Listing is Json { items: List<model.Report>, next: Text? }
+fn recalled() -> List<Int> {
+  page_of<model.Report>("/recalls").items.map(report => report.id)
+}
 
-fn listing(query: Str) -> Listing { json.decode<Listing>(admin().get("/recalls{query}").body) }
-fn recalled(query: Str = "") -> List<Int> { listing(query).items.map(report => report.id) }
+fn recalled_in_pages(limit: Int) -> List<List<Int>> {
+  pages_of<model.Report>("/recalls", limit).map(page => page.map(report => report.id))
+}
 
 fn shown(id: Int) -> model.Report {
   json.decode<model.Report>(admin().get("/collections/{id}").body)
@@ -54,9 +57,7 @@ test "a late treatment recalls the loads that took its milk, though every tank i
     expect summary(3) == "open 1:[3], notices []" and summary(2) == "open 1:[2], notices []"
     expect summary(1) == "none, notices []"
 
-    second_page = "?limit=1&after={admin().get("/recalls?limit=1").text_at("next")}"
-    expect recalled("?limit=1") == [3] and recalled(second_page) == [2]
-    expect listing(second_page).next is none
+    expect recalled_in_pages(limit: 1) == [[3], [2]]
 
     for client in [farm.vet, farm.milker, farm.collector] {
       expect client.get("/recalls").body == admin().get("/recalls").body
@@ -362,12 +363,6 @@ test "a page is full however many clean loads lie between the open ones, even at
     """
 
   test_db.run(main.main, database.Migrations.steps, inserts: old_entries + [loads], () => {
-    var query = "?limit=2"
-    for page in [[1200, 701], [700, 201], [200, 1]] {
-      expect recalled(query) == page
-      next = listing(query).next
-      expect (next is none) == page.has(1)
-      if next is some(cursor) { query = "?limit=2&after={cursor}" }
-    }
+    expect recalled_in_pages(limit: 2) == [[1200, 701], [700, 201], [200, 1]]
   })
 }

@@ -3,20 +3,22 @@ import tasks
 import server/scenarios { anonymous, wait }
 import ./access { Role }
 import ./dairy {
-  Farm, admin, correcting, fake_keys, hire, hour, new_cow, open_farm, start_hour, strike_out,
+  Farm, admin, fake_keys, hire, hour, new_cow, open_farm, pages_of, start_hour, strike_out,
   with_server,
 }
 
 with scenarios, Keys, KeyChecks = fake_keys()
 
-fn listing(query: Str = "") -> Page<WithheldCow> {
-  json.decode_strict<Page<WithheldCow>>(admin().get("/withheld{query}").body)
+fn listing() -> Page<WithheldCow> {
+  json.decode_strict<Page<WithheldCow>>(admin().get("/withheld").body)
 }
 
 // Gives each cow, the treatment that she's shown by, and when her milk can go back in.
-fn listed(query: Str = "") -> List<(Int, Int, Moment)> {
-  listing(query).items.map(item => (item.cow_id, item.treatment_id, item.withheld_until))
+fn summary(cows: [WithheldCow]) -> List<(Int, Int, Moment)> {
+  cows.map(cow => (cow.cow_id, cow.treatment_id, cow.withheld_until))
 }
+
+fn listed() -> List<(Int, Int, Moment)> { summary(listing().items) }
 
 fn farm_with_four_cows() -> Farm {
   for cow in 1..=4 { expect new_cow("A{cow}") == cow }
@@ -46,10 +48,8 @@ test "anyone who's signed in gets the withheld cows in order, a page at a time" 
 
     expect anonymous().get("/withheld").status() == 401
 
-    second_page = "?limit=1&after={admin().get("/withheld?limit=1").text_at("next")}"
-    expect listed("?limit=1") == [(1, 2, hour(start_hour + 46))]
-    expect listed(second_page) == [(3, 1, hour(start_hour + 86))]
-      and listing(second_page).next is none
+    pages = pages_of<WithheldCow>("/withheld", limit: 1).map(page => summary(page))
+    expect pages == [[(1, 2, hour(start_hour + 46))], [(3, 1, hour(start_hour + 86))]]
   })
 }
 
