@@ -1,16 +1,15 @@
 import codec
 import keys
 import tasks
-import server/db { Schema }
+import server/db
 import server/scenarios { TestClient, anonymous, server_log, wait }
 import server/test_db
 import ./access { Role }
-import ./database
-import ./main
 import ./dairy {
   admin, causes_of, fake_keys, farm_with_a_second_manager, farm_with_one_of_each, hire, kinds,
   strike_out, with_server, with_token,
 }
+import ./versions { with_upgraded_server }
 
 with scenarios, Keys, keys.KeyChecks = fake_keys()
 
@@ -80,21 +79,16 @@ test "account 1's token can't be revoked or replaced, and the reply says what to
   })
 }
 
-// Starts the server on the tables of a version that issued tokens for account 1. Each of the
-// accounts 1 to 3 has the token "old token N".
-fn with_upgraded_server(scene: fn()) {
-  inserts: List<Sql> = [
-    "insert into account (name, role) values ('vera', 'veterinarian'), ('max', 'manager')",
-    "update account set token_hash = sha256(convert_to('old token ' || id, 'utf8'))",
-  ]
-
-  test_db.run(main.main, database.Migrations.steps[..23], inserts: inserts, scene)
-}
+// An older version issued tokens for account 1. Each of the accounts 1 to 3 has "old token N".
+const old_accounts: List<Sql> = [
+  "insert into account (name, role) values ('vera', 'veterinarian'), ('max', 'manager')",
+  "update account set token_hash = sha256(convert_to('old token ' || id, 'utf8'))",
+]
 
 fn old_token(id: Int) -> TestClient { with_token("account {id}", "old token {id}") }
 
 test "a token that an older version issued for account 1 signs nobody in" {
-  with_upgraded_server(() => {
+  with_upgraded_server(:before_admin_token_only, old_accounts, () => {
     expect old_token(2).get("/cows").status() == 200
     expect old_token(3).get("/changes").json_at("items") == "[]"
     expect old_token(3).post("/cows", `{"tag":"A12"}`).status() == 201
@@ -118,7 +112,7 @@ test "a manager is told that a token has ended exactly when every old way into i
   endings: [(OldAccount, Bool); 4],
 ) {
   set_time_limit(5m)
-  with_upgraded_server(() => {
+  with_upgraded_server(:before_admin_token_only, old_accounts, () => {
     var logins: Logins = [(1, admin()), (1, old_token(1)), (2, old_token(2)), (3, old_token(3))]
     manager = hire("ann", :manager)
     for (id, is_replaced) in endings {

@@ -5,12 +5,9 @@ import random
 import sql
 import tasks
 import unicode
-import server/db { Schema }
 import server/scenarios { Reply, TestClient }
-import server/test_db
 import ./dairy { admin, causes_of, fake_keys, hire, page_of, with_server }
-import ./database
-import ./main
+import ./versions { with_upgraded_server }
 
 with scenarios, Keys, KeyChecks = fake_keys()
 
@@ -132,9 +129,8 @@ test "a joiner doesn't make a second cow or tank" {
 
 // ## An older version's cows and tanks
 
-// Starts the server on the tables of a version that compared only `unicode.name_key`. It has a cow
-// and a tank with each of the labels.
-fn with_upgraded_server(labels: [Text], entries: List<Sql> = [], scene: fn()) {
+// Adds a cow and a tank with each of the labels, as a version that compared only name keys did.
+fn old_rows(labels: [Text]) -> List<Sql> {
   var inserts = List<Sql>()
   for label in labels {
     key = unicode.name_key(label)
@@ -142,7 +138,7 @@ fn with_upgraded_server(labels: [Text], entries: List<Sql> = [], scene: fn()) {
     inserts.push("insert into tank (name, name_key) values ({label}, {key})")
   }
 
-  test_db.run(main.main, database.Migrations.steps[..46], inserts: inserts + entries, scene)
+  inserts
 }
 
 test "an upgrade keeps cows and tanks that now match, until a manager renames one" {
@@ -153,7 +149,7 @@ test "an upgrade keeps cows and tanks that now match, until a manager renames on
     "insert into milking values (default, 1, 1, '2027-02-02Z', 1, now())",
   ]
 
-  with_upgraded_server(typed, entries, () => {
+  with_upgraded_server(:before_label_keys, old_rows(typed) + entries, () => {
     expect kind.labels() == typed and admin().get("/changes").json_at("items") == "[]"
     expect [1, 2].map(id => admin().get("/cows/{id}").json_at("withheld")) == ["true", "false"]
     expect causes_of(1) == [1] and causes_of(2).is_empty()
@@ -169,7 +165,7 @@ test "an upgrade keeps cows and tanks that now match, until a manager renames on
 
 // The first versions accepted a joiner anywhere.
 test "a cow whose old tag has a joiner that's now refused is found without it" {
-  with_upgraded_server(["A\u{200d}12", "\u{200c} B7"], () => {
+  with_upgraded_server(:before_label_keys, old_rows(["A\u{200d}12", "\u{200c} B7"]), () => {
     for i, tag in ["a12", "b7"] { Kind.cow.expect_taken(tag, by: i + 1) }
   })
 }
@@ -207,7 +203,7 @@ test "a label is taken, and finds a cow, exactly when it spells what one on reco
   old_labels = Map.of(drawn, label => (unicode.name_key(label.typed), label)).values()
   attempts = List.filled_by(16, _ => (any_label(edit rng), rng.below(2 * old_labels.size)))
 
-  with_upgraded_server(old_labels.map(label => label.typed), () => {
+  with_upgraded_server(:before_label_keys, old_rows(old_labels.map(label => label.typed)), () => {
     var on_record = Map.of_pairs(List.filled_by(old_labels.size, i => (i + 1, old_labels[i])))
     for (label, choice) in attempts {
       matches = on_record.keys().filter(id => on_record[id].rows == label.rows)

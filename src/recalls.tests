@@ -12,6 +12,7 @@ import ./dairy {
   Farm, admin, causes_of, correcting, fake_keys, farm_with_a_blocked_tank, hire, id_of, new_cow,
   notify, open_farm, page_of, pages_of, recall_of, small_farm, start_hour, strike_out, with_server,
 }
+import ./versions { with_upgraded_server }
 
 with scenarios, Keys, KeyChecks = fake_keys()
 
@@ -309,8 +310,7 @@ test "a database from before collections keeps its entries, and an old token can
     insert into account (name, role, token_hash) values ('cleo', 'collector', sha256('old token'))
     """
 
-  steps = database.Migrations.steps[..34]
-  test_db.run(main.main, steps, inserts: old_entries + [collector], () => {
+  with_upgraded_server(:before_collections, old_entries + [collector], () => {
     cleo = dairy.with_token("cleo", "old token")
     for kind in dairy.kinds {
       expect cleo.get("/{kind}").int_at("items.size") == if kind == "collections" { 0 } else { 1 }
@@ -340,8 +340,7 @@ const old_corrections: List<Sql> = [
 ]
 
 test "an older version's corrections stay as they are, and a new docket changes no old load" {
-  steps = database.Migrations.steps[..40]
-  test_db.run(main.main, steps, inserts: old_entries + old_corrections, () => {
+  with_upgraded_server(:before_inherited_times, old_entries + old_corrections, () => {
     expect causes_of(1).is_empty() and recalled() == [1]
 
     farm = open_farm()

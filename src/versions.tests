@@ -1,6 +1,11 @@
-// An earlier version doesn't know the later rules, and could call a blocked tank clear. All that a
-// database knows of a version is its migrations, so those stand for it here.
+// The earlier versions. All that a database knows of a version is its migrations, so those stand
+// for it here.
+//
+// When you add migrations, add a row to `Version` for the version that you started from. Then test
+// what the upgrade does to its rows by `with_upgraded_server`, beside the other tests of the rule
+// that you changed. This file only tests that there's no going back.
 import keys
+import sql
 import server/db { Schema }
 import server/scenarios { kill, start, wait }
 import server/test_db
@@ -10,17 +15,35 @@ import ./main
 
 with scenarios, Keys, KeyChecks = fake_keys()
 
-type BeforeWithheld {}
-BeforeWithheld is Schema { steps = copy Migrations.steps[..40] }
+// Each is named for what the next one brought. Its comment names the first migration that it lacks.
+pub table Version         | migration_count: Size {
+  before_admin_token_only | 23  // admin_token_only
+  before_collections      | 34  // create_collection
+  before_inherited_times  | 40  // add_transfer_on_record_since
+  before_label_keys       | 46  // refuse_older_builds
+}
 
-type WithWithheld {}
-WithWithheld is Schema { steps = copy Migrations.steps[..46] }
+fn Version.migrations(self) -> List<db.Step> { copy Migrations.steps[..@migration_count] }
+
+// Starts today's server on a database that an earlier version left, with these rows in it.
+pub fn with_upgraded_server(from: Version, inserts: [Sql], scene: fn()) {
+  test_db.run(main.main, from.migrations(), inserts: inserts, scene)
+}
+
+// ## Going back
+// An earlier version doesn't know the later rules, and could call a blocked tank clear.
+
+type BeforeInheritedTimes {}
+BeforeInheritedTimes is Schema { steps = Version.before_inherited_times.migrations() }
+
+type BeforeLabelKeys {}
+BeforeLabelKeys is Schema { steps = Version.before_label_keys.migrations() }
 
 // Returns why that version doesn't start on the scene's database, or "" if it does.
-fn refusal<Version: Schema>() -> Text {
+fn refusal<Build: Schema>() -> Text {
   var opened = test_db.of_scene()
   with db.Pool = db.new_pool() {
-    opened.migrate<Version>() catch e { return "{e}" }
+    opened.migrate<Build>() catch e { return "{e}" }
   }
 
   ""
@@ -39,8 +62,8 @@ test "no version that would clear a tank after a fast clock's corrections starts
     _ = farm.correct("collections", 1, dairy.collection(1, ahead, "D2"))
 
     kill()
-    expect refusal<BeforeWithheld>().contains("rollback")
-    expect refusal<WithWithheld>().contains("rollback")
+    expect refusal<BeforeInheritedTimes>().contains("rollback")
+    expect refusal<BeforeLabelKeys>().contains("rollback")
 
     start([])
     expect causes_of(3) == [1] and admin().get("/recalls").text_at("items.0.load") == "D2"
@@ -53,7 +76,7 @@ Previous is Schema { steps = copy Migrations.steps[..Migrations.steps.size - 1] 
 // Every earlier version lacks the last migration, so this fails when one is added that doesn't
 // block a rollback.
 test "once this version has run on a database, only this one starts on it" {
-  had_run = each(0, 23, 34, 40, 46, Migrations.steps.size - 1)
+  had_run = each([0, Migrations.steps.size - 1] + Version.all.map(old => old.migration_count))
   test_db.run(main.main, Migrations.steps[..had_run], () => {
     expect refusal<Previous>().contains("rollback")
     expect refusal<Migrations>() == ""
