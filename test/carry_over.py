@@ -3,8 +3,8 @@
 import os
 
 from register import (
-    TEN_YEARS, analyze, call, causes_of, recalls, recalls_at_once, run_sql, serving,
-    treat_on_first_day,
+    CLEAN, COLLECT, MILK, NOTIFY, PUMP, TEN_YEARS, TREAT, analyze, call, causes_of, dairy, recalls,
+    recalls_at_once, run_sql, serving, treat_on_first_day,
 )
 
 # The whole herd's milkings take minutes to enter. MILKED=300 enters them all.
@@ -15,23 +15,17 @@ MILKED = int(os.environ.get("MILKED", 30))
 # the other, and cleaned.
 HISTORY = f"""
 {TEN_YEARS}
-insert into cow (tag, tag_key) select n, n from generate_series(1, 300) n;
-insert into tank (name, name_key) select n, n from generate_series(1, 4) n;
-insert into treatment (cow_id, medicine, given_at, withheld_until, recorded_by, recorded_at)
-  select 1 + n % 300, 'Penicillin', at, at + interval '96h', 1, now() from day order by n;
-insert into milking (cow_id, tank_id, at, recorded_by, recorded_at)
-  select cow.id, case when is_withheld then 3 else 1 end, at, 1, now()
+{dairy(cows=300, tanks=4)}
+{TREAT} select 1 + n % 300, 'Penicillin', at, at + interval '96h', 1, now() from day order by n;
+{MILK} select cow.id, case when is_withheld then 3 else 1 end, at, 1, now()
   from shift, cow, lateral (select (n + 1 - cow.id) % 300 between 0 and 3) her (is_withheld)
   where is_withheld or cow.id <= {MILKED} order by at, cow.id;
-insert into transfer (from_tank_id, to_tank_id, at, recorded_by, recorded_at)
-  select 1, 2 + n % 2 * 2, at + interval '1h', 1, now() from shift
+{PUMP} select 1, 2 + n % 2 * 2, at + interval '1h', 1, now() from shift
   union all select 2 + n % 2 * 2, 4 - n % 2 * 2, at + interval '23h', 1, now() from day;
-insert into cleanout (tank_id, at, recorded_by, recorded_at)
-  select 1, at + interval '2h', 1, now() from shift
+{CLEAN} select 1, at + interval '2h', 1, now() from shift
   union all
   select tank, at + interval '23.5h', 1, now() from day, unnest(array[2 + n % 2 * 2, 3]) tank;
-insert into collection (tank_id, at, load, recorded_by, recorded_at)
-  select 2 + n % 2 * 2, at + hour * interval '1h', 'D' || n, 1, now()
+{COLLECT} select 2 + n % 2 * 2, at + hour * interval '1h', 'D' || n, 1, now()
   from day, unnest(array[14, 22]) hour order by 2;
 """
 
@@ -47,10 +41,7 @@ with serving():
     assert all(causes_of(load) == [(late, [25])] for load in page)
     assert page[0] == call("/collections/7300")
 
-    run_sql(f"""
-        insert into notice (collection_id, treatment_ids, told, recorded_by, recorded_at)
-        select id, array[{late}], 'Creamery', 1, now() from collection where id > 1
-        """)
+    run_sql(f"{NOTIFY} select id, array[{late}], 'Creamery', 1, now() from collection where id > 1")
     oldest = call("/collections/1")
     assert recalls(2) == [oldest] and causes_of(oldest) == [(late, [25])]
     analyze()

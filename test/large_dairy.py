@@ -1,7 +1,8 @@
 #!/usr/bin/env python3
 """Asks the built server for the recalls in ten years of a 3,000-cow dairy."""
 from register import (
-    TEN_YEARS, analyze, call, causes_of, hire, recalls, run_sql, serving, treat_on_first_day,
+    CLEAN, COLLECT, MILK, PUMP, TEN_YEARS, TREAT, analyze, call, causes_of, dairy, hire, recalls,
+    run_sql, serving, treat_on_first_day,
 )
 
 # Ten cows start a course each day, of four daily doses at 96 hours, so each is withheld for a week
@@ -10,25 +11,19 @@ from register import (
 # 2 and 3 are cleaned.
 HISTORY = f"""
 {TEN_YEARS}
-insert into cow (tag, tag_key) select n, n from generate_series(1, 3000) n;
-insert into tank (name, name_key) select n, n from generate_series(1, 3) n;
-insert into treatment (cow_id, medicine, given_at, withheld_until, recorded_by, recorded_at)
-  select 1 + i % 3000, 'Penicillin', at, at + interval '96h', 1, now()
+{dairy(cows=3000, tanks=3)}
+{TREAT} select 1 + i % 3000, 'Penicillin', at, at + interval '96h', 1, now()
   from day, generate_series(greatest(n - 3, 0) * 10, n * 10 + 9) i order by n, i;
-insert into milking (cow_id, tank_id, at, recorded_by, recorded_at)
-  select 1 + i % 3000, 3, at, 1, now()
+{MILK} select 1 + i % 3000, 3, at, 1, now()
   from shift, generate_series(greatest(n - 6, 0) * 10, n * 10 + 9) i
   union all
   select 1 + i, 1, at, 1, now() from shift, generate_series(0, 29) i
   where (n - i / 10) % 300 not between 0 and 6
   order by 3, 1;
-insert into transfer (from_tank_id, to_tank_id, at, recorded_by, recorded_at)
-  select 1, 2, at + interval '1h', 1, now() from shift;
-insert into cleanout (tank_id, at, recorded_by, recorded_at)
-  select 1, at + interval '2h', 1, now() from shift
+{PUMP} select 1, 2, at + interval '1h', 1, now() from shift;
+{CLEAN} select 1, at + interval '2h', 1, now() from shift
   union all select tank, at + interval '23h', 1, now() from day, unnest(array[2, 3]) tank;
-insert into collection (tank_id, at, load, recorded_by, recorded_at)
-  select 2, at + interval '22h', 'D' || n, 1, now() from day order by n;
+{COLLECT} select 2, at + interval '22h', 'D' || n, 1, now() from day order by n;
 """
 
 with serving():

@@ -1,4 +1,4 @@
-"""Helpers for scripts that fill the built server's database, and time its recalls."""
+"""Helpers for scripts that fill the built server's database, and time its answers."""
 import concurrent.futures
 import contextlib
 import fcntl
@@ -10,13 +10,35 @@ import urllib.request
 
 ADMIN = "a token for the admin in this test"
 
-# The first day is 2010-01-01, and the last is 2019-12-29. There are three milkings a day.
-TEN_YEARS = """
-create temporary table day as
-  select n, timestamptz '2010-01-01Z' + n * interval '24h' as at from generate_series(0, 3649) n;
-create temporary table shift as
-  select n, at + hour * interval '1h' as at from day, unnest(array[4, 12, 20]) hour;
-"""
+# Each of these is followed by a query or by values. Every row ends in `1, now()`, which says that
+# account 1 has just recorded it.
+TREAT = "insert into treatment (cow_id, medicine, given_at, withheld_until, recorded_by, recorded_at)"
+MILK = "insert into milking (cow_id, tank_id, at, recorded_by, recorded_at)"
+PUMP = "insert into transfer (from_tank_id, to_tank_id, at, recorded_by, recorded_at)"
+CLEAN = "insert into cleanout (tank_id, at, recorded_by, recorded_at)"
+COLLECT = "insert into collection (tank_id, at, load, recorded_by, recorded_at)"
+NOTIFY = "insert into notice (collection_id, treatment_ids, told, recorded_by, recorded_at)"
+
+
+def calendar(days, milking_hours, first_day="timestamptz '2010-01-01Z'"):
+    """Makes the tables `day` and `shift`, which last for one `run_sql`. `n` counts days from 0."""
+    return f"""
+        create temporary table day as
+          select n, {first_day} + n * interval '24h' as at from generate_series(0, {days - 1}) n;
+        create temporary table shift as
+          select n, at + hour * interval '1h' as at from day, unnest(array{milking_hours}) hour;
+        """
+
+
+# The last day is 2019-12-29.
+TEN_YEARS = calendar(3650, milking_hours=[4, 12, 20])
+
+
+def dairy(cows, tanks):
+    return f"""
+        insert into cow (tag, tag_key) select n, n from generate_series(1, {cows}) n;
+        insert into tank (name, name_key) select n, n from generate_series(1, {tanks}) n;
+        """
 
 
 def call(path, body=None, token=ADMIN):
@@ -29,8 +51,8 @@ def call(path, body=None, token=ADMIN):
         return json.load(response)
 
 
-def hire(role):
-    return call("/accounts", {"name": role, "role": role})["token"]
+def hire(role, name=None):
+    return call("/accounts", {"name": name or role, "role": role})["token"]
 
 
 def treat_on_first_day(cow, hours):
@@ -46,15 +68,19 @@ def turn():
         yield
 
 
-def recalls(seconds, query=""):
-    """Returns a page's loads, which have to come within that many seconds."""
+def timed(path, seconds):
+    """Returns the reply, which has to come within that many seconds."""
     with turn():
         began = time.monotonic()
-        loads = call(f"/recalls{query}")["items"]
+        reply = call(path)
         taken = time.monotonic() - began
-    print(f"{taken:6.3f}s /recalls{query}")
+    print(f"{taken:6.3f}s {path}")
     assert taken < seconds
-    return loads
+    return reply
+
+
+def recalls(seconds, query=""):
+    return timed(f"/recalls{query}", seconds)["items"]
 
 
 def recalls_at_once(callers, calls):
@@ -68,6 +94,13 @@ def causes_of(load):
 
 def run_sql(statements):
     subprocess.run(["psql", os.environ["DATABASE_URL"], "-qc", statements], check=True)
+
+
+def void(table, where="true"):
+    run_sql(f"""
+        update {table} set voided_by = 1, voided_at = now(), void_reason = 'a slip'
+        where voided_at is null and {where}
+        """)
 
 
 def analyze():

@@ -6,24 +6,19 @@ However much withheld milk the rest of the record has, and wherever that went, t
 import itertools
 import urllib.error
 
-from register import TEN_YEARS, call, causes_of, recalls, recalls_at_once, run_sql, serving
-
-VOID = "set voided_by = 1, voided_at = now(), void_reason = 'a slip' where voided_at is null"
-TREAT = "insert into treatment (cow_id, medicine, given_at, withheld_until, recorded_by, recorded_at)"
-CLEAN = "insert into cleanout (tank_id, at, recorded_by, recorded_at)"
-PUMP = "insert into transfer (from_tank_id, to_tank_id, at, recorded_by, recorded_at)"
-COLLECT = "insert into collection (tank_id, at, load, recorded_by, recorded_at)"
+from register import (
+    CLEAN, COLLECT, MILK, NOTIFY, PUMP, TEN_YEARS, TREAT, call, causes_of, dairy, recalls,
+    recalls_at_once, run_sql, serving, void,
+)
 
 # Cow 1's first milking is withheld, and goes to tank 1. Cow 2 is milked three times a day into tank
 # 3, under 160 treatments for life. That's as many withheld milkings as a large dairy has, counting
 # one for each treatment, and is much quicker to enter. Tanks 1 and 2 are collected by turns.
 HISTORY = f"""
-insert into cow (tag, tag_key) values (1, 1), (2, 2);
-insert into tank (name, name_key) select n, n from generate_series(1, 3) n;
+{dairy(cows=2, tanks=3)}
 {TREAT} values (1, 'Penicillin', '2010-01-01Z', '2010-01-02Z', 1, now());
 {TREAT} select 2, 'Lead', '2010-01-01Z', '2110-01-01Z', 1, now() from generate_series(1, 160);
-insert into milking (cow_id, tank_id, at, recorded_by, recorded_at)
-  select 1, 1, '2010-01-01 04:00Z', 1, now() union all select 2, 3, at, 1, now() from shift;
+{MILK} select 1, 1, '2010-01-01 04:00Z', 1, now() union all select 2, 3, at, 1, now() from shift;
 {COLLECT} select 1 + n % 2, at + interval '22h', n, 1, now() from day order by n;
 """
 
@@ -46,8 +41,8 @@ WASTE = {
 }
 
 # Every buyer but the first has been told of every treatment.
-NOTICES = """
-insert into notice (collection_id, treatment_ids, told, recorded_by, recorded_at)
+NOTICES = f"""
+{NOTIFY}
   select id, array(select id from treatment), 'Creamery', 1, now() from collection where id > 1;
 """
 
@@ -69,17 +64,18 @@ with serving():
 
     faults = {}
     for silos, waste in itertools.product(SILOS, WASTE):
-        run_sql(f"update transfer {VOID}; update cleanout {VOID}")
+        void("transfer")
+        void("cleanout")
         run_sql(TEN_YEARS + SILOS[silos] + WASTE[waste])
         faults[silos, waste] = fault_in(lambda: recalls(10), [oldest])
 
     # The load with all the waste is open too, and is too large to send. It only stops its own page.
-    run_sql(f"update notice {VOID} and collection_id = 3650")
+    void("notice", "collection_id = 3650")
     run_sql(f"{COLLECT} values (1, '2019-12-29 22:30Z', 'Last', 1, now())")
     open_loads = [call("/collections/3651")]
     faults["a large load on the next page"] = fault_in(lambda: recalls(10, "?limit=1"), open_loads)
 
-    run_sql(f"update treatment {VOID} and cow_id = 2")
+    void("treatment", "cow_id = 2")
     open_loads += [call("/collections/3650"), oldest]
     run_sql(TEN_YEARS + BUSY)
     faults["a crowd"] = fault_in(lambda: recalls_at_once(callers=12, calls=12), [open_loads] * 12)

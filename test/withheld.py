@@ -1,23 +1,14 @@
 #!/usr/bin/env python3
 """Asks the built server for the withheld cows in three years of a 300-cow dairy."""
-import json
-import os
-import subprocess
-import time
-import urllib.request
-
-ADMIN = "a token for the admin in this test"
-TREAT = "insert into treatment (cow_id, medicine, given_at, withheld_until, recorded_by, recorded_at)"
+from register import MILK, TREAT, analyze, calendar, dairy, run_sql, serving, timed
 
 # The herd is milked twice a day. One cow is treated each day, in turn, and the last 12 hours ago.
+FIRST_DAY = "now() - interval '12h' - 999 * interval '24h'"
 HISTORY = f"""
-create temporary table day as
-  select n, now() - interval '12h' - (999 - n) * interval '24h' as at from generate_series(0, 999) n;
-insert into cow (tag, tag_key) select n, n from generate_series(1, 300) n;
-insert into tank (name, name_key) values (1, 1);
+{calendar(1000, milking_hours=[-1, 11], first_day=FIRST_DAY)}
+{dairy(cows=300, tanks=1)}
 {TREAT} select 1 + n % 300, 'Penicillin', at, at + interval '96h', 1, now() from day order by n;
-insert into milking (cow_id, tank_id, at, recorded_by, recorded_at)
-  select cow.id, 1, at + hour * interval '1h', 1, now() from day, unnest(array[-1, 11]) hour, cow;
+{MILK} select cow.id, 1, at, 1, now() from shift, cow;
 """
 
 # Every cow is withheld for life, and each even one has also had vitamins every day.
@@ -28,34 +19,8 @@ WHOLE_HERD = f"""
 """
 
 
-def get(path):
-    request = urllib.request.Request(
-        os.environ["URL"] + path, headers={"Authorization": f"Bearer {ADMIN}"}
-    )
-    with urllib.request.urlopen(request, timeout=60) as response:
-        return json.load(response)
-
-
-def run_sql(statements):
-    subprocess.run(["psql", os.environ["DATABASE_URL"], "-qc", statements], check=True)
-
-
-def wait_for_server():
-    for _ in range(300):
-        try:
-            return get("/tanks")
-        except OSError:
-            time.sleep(0.1)
-    raise SystemExit("The server didn't start.")
-
-
 def listed(query=""):
-    began = time.monotonic()
-    page = get(f"/withheld{query}")
-    seconds = time.monotonic() - began
-    print(f"{seconds:6.3f}s /withheld{query}")
-    assert seconds < 1
-
+    page = timed(f"/withheld{query}", seconds=1)
     cows = [(item["cow_id"], item["medicine"]) for item in page["items"]]
     if not page.get("next"):
         return cows
@@ -63,18 +28,12 @@ def listed(query=""):
     return cows + listed(f"?after={page['next']}")
 
 
-server = subprocess.Popen([os.environ["PROGRAM"]], env={**os.environ, "ADMIN_TOKEN": ADMIN})
-try:
-    wait_for_server()
+with serving():
     for entries, expected in [
         (HISTORY, [(cow, "Penicillin") for cow in range(97, 101)]),
         (WHOLE_HERD, [(cow, "Penicillin" if cow % 2 else "Vitamins") for cow in range(1, 301)]),
     ]:
-        # Postgres plans a query differently once it has statistics, and both plans have to be quick.
         run_sql(entries)
         assert listed() == expected
-        run_sql("analyze cow, treatment, milking")
+        analyze()
         assert listed() == expected
-finally:
-    server.terminate()
-    server.wait()
