@@ -22,15 +22,17 @@ pub type Flow {
   pub readonly loads: List<Load>,  // the standing collections, oldest first
   ends: List<Moment>,              // when each place has all of its milk
   sources: Graph,                  // leads from each place to those whose milk it took
-  milked_in: Map<Place, Milked> = Map(),
+  milked_in: Map<Place, Milked>,
 }
 
 // Milk passes through places, each of which is a segment of a tank or a load.
 type Place = index of Flow.ends
 
-// The segments are the first places, and each load says which place it is.
+// The segments come first, and then a load for each collection, oldest first.
 fn place_of(segment: SegmentId) -> Place { Place(Int(segment)) }
-fn Flow.is_segment(self, place: Place) -> Bool { Int(place) < @segments.all.size }
+fn place_of_load(segments: Segments, position: Int) -> Place { Place(segments.all.size + position) }
+fn Flow.is_load(self, place: Place) -> Bool { place >= place_of_load(@segments, 0) }
+
 pub type Load { pub readonly collection_id: Int, place: Place }
 
 // The treatments that withheld a milking in a segment. It's only fetched if that milk was
@@ -53,50 +55,62 @@ pub fn fetch(edit tx: Tx) -> Flow {
     order by at, collection_id
     """)
 
-  var flow = Flow(Segments(cleanouts, transfers, collections), transfers, collections)
-  is_collected = flow.reaches_any_of(flow.loads)
-  collected = flow.segments.ids().filter(segment => is_collected[place_of(segment)])
-  withheld = residues.in_segments(flow.segments, collected, access.standing_treatments())
-  found = tx.all<Milked>("""
-    select segment, array_agg(distinct treatment_id) as treatment_ids from {withheld}
-    group by segment
-    """)
+  segments = Segments(cleanouts, transfers, collections)
+  sources = link(segments, transfers, collections)
+  is_collected =
+    upstream_of(List.filled_by(collections.size, i => place_of_load(segments, i)), sources)
 
-  flow.milked_in = Map.of(found, milked => (place_of(milked.segment), milked))
-  flow
+  // A request's memory peaks in this query, so the other lists are only made afterward.
+  milked_in = fetch_milked(edit tx, segments, is_collected)
+  ends = segments.all.map(each => each.end) + collections.map(each => cut_after(each.outflow))
+  loads = List.filled_by(collections.size, i => {
+    Load { collection_id: collections[i].collection_id, place: place_of_load(segments, i) }
+  })
+
+  Flow { segments, loads, ends, sources, milked_in }
 }
 
-fn Flow.new(take segments: Segments, transfers: [Transferred], collections: [Collected]) -> Flow {
-  var ends = segments.all.map(segment => segment.end), edges = List<(Int, Int)>()
+fn fetch_milked(
+  edit tx: Tx,
+  segments: Segments,
+  is_collected: SideTable<Place, Bool>,
+) -> Map<Place, Milked> {
+  collected = segments.ids().filter(segment => is_collected[place_of(segment)])
+  found = tx.all<Milked>("""
+    select segment, array_agg(distinct treatment_id) as treatment_ids
+    from {residues.in_segments(segments, collected, access.standing_treatments())} group by segment
+    """)
+  Map.of(found, milked => (place_of(milked.segment), milked))
+}
+
+fn link(segments: Segments, transfers: [Transferred], collections: [Collected]) -> Graph {
+  var edges = List<(Int, Int)>()
   for id: SegmentId, _ in segments.all {
     if segments.left_over_in(id) is some(source) { edges.push(edge(place_of(id), source)) }
   }
 
   for transfer in transfers {
     let_others_run()
-    filled = segments.find(transfer.to_tank_id, transfer.outflow.at) else continue
-    for source in segments.taken_by(transfer.outflow) { edges.push(edge(place_of(filled), source)) }
+    filled = place_of(segments.find(transfer.to_tank_id, transfer.outflow.at) else continue)
+    for source in segments.taken_by(transfer.outflow) { edges.push(edge(filled, source)) }
   }
 
-  var loads = List<Load>()
-  for collection in collections {
+  for i, collection in collections {
     let_others_run()
-    place = Place(ends.size)
-    ends.push(cut_after(collection.outflow))
-    loads.push(Load { collection_id: collection.collection_id, place })
-    for source in segments.taken_by(collection.outflow) { edges.push(edge(place, source)) }
+    filled = place_of_load(segments, i)
+    for source in segments.taken_by(collection.outflow) { edges.push(edge(filled, source)) }
   }
 
-  sources = Graph.from_edges(ends.size, edges) else panic("each edge joins two places")
-  Flow { segments, loads, ends, sources }
+  place_count = segments.all.size + collections.size
+  Graph.from_edges(place_count, edges) else panic("each edge joins two places")
 }
 
 fn edge(filled: Place, source: SegmentId) -> (Int, Int) { (Int(filled), Int(place_of(source))) }
 
-// Says of each place whether its milk is in one of these loads.
-fn Flow.reaches_any_of(self, loads: [Load]) -> SideTable<Place, Bool> {
-  // allow(slow-guard): it checks each load once.
-  SideTable { items: @sources.reached(loads.map(load => Int(load.place))) }
+// Says of each place whether its milk reached one of these.
+fn upstream_of(places: [Place], sources: Graph) -> SideTable<Place, Bool> {
+  // allow(slow-guard): it checks each place once.
+  SideTable { items: sources.reached(places.map(place => Int(place))) }
 }
 
 fn let_others_run() {
@@ -109,17 +123,17 @@ fn let_others_run() {
 // on to. Milk is known by the ids of the treatments that withheld it.
 pub type Pouring {
   flow: read Flow,
-  onward: Graph,         // leads from each place to those that took its milk
-  waiting: List<Place>,  // those that haven't been poured, latest first
+  onward: Graph,        // leads from each place to those that took its milk
+  places: List<Place>,  // in order of their ends
+  poured_count: Size = 0,
   held: SideTable<Place, BitSet>,
   finished_loads: Map<Place, BitSet> = Map(),
 }
 
 pub fn Pouring.new(flow: Flow) -> Pouring {
-  var waiting = List.filled_by(flow.ends.size, i => Place(i)).sorted_by(place => flow.ends[place])
-  waiting.reverse()
+  places = List.filled_by(flow.ends.size, i => Place(i)).sorted_by(place => flow.ends[place])
   held = SideTable<Place, BitSet>.filled(flow.ends, BitSet.new())
-  Pouring { flow, onward: flow.sources.reversed(), waiting, held }
+  Pouring { flow, onward: flow.sources.reversed(), places, held }
 }
 
 // Returns a load's treatments, and forgets them. Any order of loads gives the same answers, but
@@ -130,12 +144,10 @@ pub fn Pouring.take_treatments(edit self, load: Load) -> BitSet {
 }
 
 fn Pouring.pour_next_moment(edit self) {
-  moment = @flow.ends[@waiting.last() else panic("no load is taken twice")]
-  var ending = List<Place>()
-  while @waiting.last() is some(place) and @flow.ends[place] == moment {
-    ending.push(place)
-    _ = @waiting.pop()
-  }
+  waiting = @places[@poured_count..]
+  moment = @flow.ends[waiting.first() else panic("no load is taken twice")]
+  ending = waiting[..waiting.find_where(place => @flow.ends[place] > moment) else waiting.size]
+  @poured_count += ending.size
 
   for place in ending {
     milked = @flow.milked_in.get(place) else continue
@@ -156,7 +168,7 @@ fn Pouring.pour_next_moment(edit self) {
 
   for place in ending {
     treatments = replace(edit @held[place], BitSet.new())
-    if not @flow.is_segment(place) { @finished_loads[place] = treatments }
+    if @flow.is_load(place) { @finished_loads[place] = treatments }
   }
 }
 
@@ -168,7 +180,7 @@ pub fn Flow.causes_of(self, edit tx: Tx, collection_ids: [Int]) -> List<List<Cau
     @loads.first_where(load => load.collection_id == id) else panic("that collection stands")
   })
 
-  is_taken = @reaches_any_of(loads)
+  is_taken = upstream_of(loads.map(load => load.place), @sources)
   milked = @milked_in.filter_map((place, each) => if is_taken[place] { each } else { none })
   wanted = milked.map(each => each.segment).sorted()
   treatment_ids = Set.of(milked.flat_map(each => each.treatment_ids))
