@@ -20,8 +20,8 @@
    else. Only managers record or void notices. Someone who isn't signed in sees nothing.
 8. Once a manager has been told that a token is revoked or replaced, it no longer works, whichever
    account it's for, and nothing more is saved under it.
-9. No entry, collection or notice is ever lost or rewritten. A mistaken one stays on record, with who
-   voided it and why.
+9. No entry, collection or notice is ever lost or rewritten. A mistaken one stays on record, with
+   who voided it and why.
 10. No account is added, no token is replaced or revoked, and no cow or tank is renamed, without a
     record of who did it and when. That record is never altered or lost, and shows nothing of a
     token.
@@ -41,7 +41,8 @@
 
 **Entries**
 - Milking a withheld cow, or a transfer out of a blocked tank, is recorded and never refused.
-- An entry that names an unknown cow or tank gets 404, and a transfer from a tank to itself gets 400.
+- An entry that names an unknown cow or tank gets 404, and a transfer from a tank to itself gets
+  400.
 - Anyone in the role that records an entry may void it, whoever recorded it, with no second person.
   That can't be undone, and a second try gets 409. Record the entry again instead.
 
@@ -56,7 +57,7 @@
 **Tokens, changes and retries**
 - Ending a token waits for a write that it's making. A read that has begun may still be answered.
 - A rename to the same name is on record like any other, and so is revoking a revoked token.
-- A retry with an `Idempotency-Key` is sent its earlier answer. So a collection's shows the causes as
-  they were then, and a revocation's doesn't end a token that was issued since. If a collection's
+- A retry with an `Idempotency-Key` is sent its earlier answer. So a collection's shows the causes
+  as they were then, and a revocation's doesn't end a token that was issued since. If a collection's
   answer was over 1 MiB, its retry gets 409 `already_done` instead.
 - Replacing a token ignores `Idempotency-Key`, so each retry replaces it again, and is on record.
